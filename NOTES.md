@@ -1,0 +1,25 @@
+# Notes
+
+## Open questions
+SPEC.md leaves these open. Each says what the program does today.
+
+1. **What measures agreement?** The scale factor, √(χ² / (N − 1)), as in the Particle Data Group's
+   reviews. Unlike theirs, it counts every included result, so many imprecise results can dilute a
+   disagreement between two precise ones.
+2. **Does removing a result let others back in?** No. To see whether a result decides the band, it's
+   dropped from the average, and what it had displaced or superseded stays out.
+3. **Does a replacement that can't be used still supersede?** Not if it fails the screen, so a
+   preprint doesn't knock out a published result under a policy that refuses preprints. One that
+   passes the screen does, even if it then loses an overlap.
+4. **Do preferences rank single results or whole sets?** Single results. A preferred result can
+   displace two others that would be more precise together.
+5. **Are asymmetric uncertainties needed?** They aren't supported. The reviewer makes them symmetric.
+
+## Rules that must always hold
+1. No two included results share a data set, unless their correlation is supplied.
+2. A result is never excluded merely for disagreeing with the others.
+3. Every submitted measurement appears exactly once, as included or as excluded with a true reason.
+4. Nothing is included that the policy refuses, or that an acceptable result replaces.
+5. The average and its band come from the included results alone, with their correlations.
+6. A result is named as deciding the band exactly when the band is different without it.
+7. The order in which measurements are submitted changes no verdict and no number.
