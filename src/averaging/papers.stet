@@ -1,0 +1,35 @@
+// What a reviewer knows about a measurement, apart from its value. The code that chooses among
+// measurements is given only this, so it can't tell which of them disagree.
+
+pub type Name = Text where not it.is_blank(), "can't be blank"
+pub type Year = Int where 1000 <= it <= 9999
+pub type Uncertainty = F64 where it.is_finite() and it >= 0.0, "must be finite, and 0 or more"
+pub type Coefficient = F64 where -1.0 <= it <= 1.0, "must be from -1 to 1"
+
+pub type Status = published | accepted | preprint | conference | retracted
+
+pub data Paper {
+  id: Name,
+  year: Year,
+  status: Status,
+  uncertainties: List<Uncertainty>,  // independent parts, such as statistical and systematic
+  data_sets: List<Name>,
+  assumptions: List<Name> = [],
+  replaces: List<Name> = [],                     // ids of earlier measurements
+  correlations: Map<Text, Coefficient> = Map(),  // by the other measurement's id
+}
+
+// Adds the parts in quadrature.
+pub fn Paper.total_uncertainty(self) -> F64 {
+  var total = 0.0
+  for part in @uncertainties { total = total.hypot(part) }
+  total
+}
+
+test "the parts of an uncertainty add in quadrature, even if their squares would underflow" {
+  var paper = Paper { id: "a", year: 2020, status: :published, uncertainties: [], data_sets: [] }
+  paper.uncertainties = [3.0, 4.0]
+  expect paper.total_uncertainty() == 5.0
+  paper.uncertainties = [3e-200, 4e-200]
+  expect paper.total_uncertainty().is_near(5e-200, 1e-214)
+}

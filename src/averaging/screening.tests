@@ -1,0 +1,23 @@
+import ./papers { Status }
+import ./samples { paper, published_only }
+
+test "only the policy's statuses pass" {
+  status = each(Status.all)
+  reason = screen(Paper { ..paper("a"), status }, published_only())
+  expect reason == if status is :published { none } else { :status_not_accepted(status) }
+}
+
+test "every assumption has to be one that the policy accepts" {
+  policy = Policy { ..published_only(), accepted_assumptions: ["CPT"] }
+  expect screen(Paper { ..paper("a"), assumptions: ["CPT"] }, policy) is none
+  expect screen(Paper { ..paper("a"), assumptions: ["CPT", "no mixing"] }, policy)
+    == :assumption_not_accepted("no mixing")
+}
+
+test "a paper needs an uncertainty above zero, and a data set" {
+  policy = published_only()
+  expect screen(Paper { ..paper("a"), uncertainties: [] }, policy) == :no_uncertainty
+  expect screen(Paper { ..paper("a"), uncertainties: [0.0] }, policy) == :no_uncertainty
+  expect screen(Paper { ..paper("a"), uncertainties: [0.0, 0.1] }, policy) is none
+  expect screen(Paper { ..paper("a"), data_sets: [] }, policy) == :no_data_set
+}
