@@ -1,0 +1,38 @@
+// Follows the papers' statements that they replace one another.
+import graph
+import ./papers { Paper }
+
+pub type Replacements {
+  replacers: Map<Text, List<Text>>,  // for an id, the ids that directly replace it, sorted
+}
+
+pub fn Replacements.among(papers: [Paper]) -> Replacements {
+  var replacers = Map<Text, List<Text>>()
+  for paper in papers {
+    for earlier in paper.replaces { replacers.get_or_insert(earlier, []).push(paper.id) }
+  }
+
+  for _, edit ids in replacers { ids.sort() }
+  Replacements { replacers }
+}
+
+fn Replacements.direct(self, id: Str) -> List<Text> { @replacers.get(id) else [] }
+
+// Returns the nearest acceptable paper that replaces this one. The chain may pass through papers
+// that aren't acceptable, as when a journal article replaces a preprint that replaced this one.
+pub fn Replacements.successor(self, id: Str, acceptable: Set<Text>) -> Text? {
+  graph.first_reachable(@direct(id), later => acceptable.has(later), later => @direct(later))
+}
+
+// Returns the ids of papers that replace one another in a circle, if there are any.
+pub fn find_cycle(papers: [Paper]) -> List<Text>? {
+  var edges = List<(Text, Text)>()
+  for paper in papers {
+    for earlier in paper.replaces { edges.push((paper.id, earlier)) }
+  }
+
+  match graph.dependency_order(papers.map(paper => Text(paper.id)), edges) {
+    :sorted(_) => none
+    :cycle(ids) => ids
+  }
+}
