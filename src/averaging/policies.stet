@@ -1,6 +1,13 @@
 // The reviewer's inclusion policy.
 import ./papers { Name, Status }
 
+// These are listed from the best to the worst.
 pub type AcceptedStatuses = List<Status> where not it.has(:retracted), "can't include retracted"
 
-pub data Policy { accepted_statuses: AcceptedStatuses, accepted_assumptions: List<Name> = [] }
+pub type Preference = smallest_uncertainty | newest | best_status | most_data_sets
+
+pub data Policy {
+  accepted_statuses: AcceptedStatuses,
+  accepted_assumptions: List<Name> = [],
+  preferences: List<Preference>,  // Each one only settles what those before it leave tied.
+}

@@ -7,4 +7,6 @@ pub fn paper(id: Str) -> Paper {
   Paper { id, year: 2020, status: :published, uncertainties: [1.0], data_sets: ["data of {id}"] }
 }
 
-pub fn published_only() -> Policy { Policy { accepted_statuses: [:published] } }
+pub fn published_only() -> Policy {
+  Policy { accepted_statuses: [:published], preferences: [:smallest_uncertainty] }
+}
