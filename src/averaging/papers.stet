@@ -26,6 +26,11 @@ pub fn Paper.total_uncertainty(self) -> F64 {
   total
 }
 
+// Either of two papers may supply their correlation.
+pub fn Paper.correlation_with(self, other: Paper) -> Coefficient? {
+  @correlations.get(other.id) else other.correlations.get(@id)
+}
+
 test "the parts of an uncertainty add in quadrature, even if their squares would underflow" {
   var paper = Paper { id: "a", year: 2020, status: :published, uncertainties: [], data_sets: [] }
   paper.uncertainties = [3.0, 4.0]

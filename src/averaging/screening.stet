@@ -19,6 +19,7 @@ pub spec fn fails_screen_for(paper: Paper, policy: Policy, reason: Reason) -> Bo
       paper.assumptions.has(assumption) and not policy.accepted_assumptions.has(assumption)
     :no_uncertainty => not any part in paper.uncertainties { part > 0.0 }
     :no_data_set => paper.data_sets.size == 0
+    :superseded(_) | :overlaps(_) => false
   }
 }
 
