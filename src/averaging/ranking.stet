@@ -3,11 +3,11 @@ import printf
 import ./papers { Paper }
 import ./policies { Policy, Preference }
 
-// A paper's score under each preference, and then its id to break a tie. The lower one wins.
-pub type Standing = (List<Int>, Text)
-
-pub fn standing(paper: Paper, policy: Policy) -> Standing {
-  (policy.preferences.map(preference => score(paper, policy, preference)), paper.id)
+// Returns a sort key, in which the lower one wins: the paper's score under each preference, at a
+// fixed width, and then its id to break a tie.
+pub fn standing(paper: Paper, policy: Policy) -> Text {
+  scores = policy.preferences.map(preference => score(paper, policy, preference).sort_key())
+  scores.join("") + paper.id
 }
 
 // Returns the first preference that tells two papers apart, or none if only their ids do.

@@ -4,11 +4,51 @@ import ./papers { Paper }
 import ./policies { Policy }
 import ./ranking { deciding_preference, standing }
 import ./replacements { Replacements }
-import ./screening { screen }
+import ./screening { fails_screen_for, is_acceptable, screen }
 import ./verdicts { Overlap, Verdict }
+
+// Averaging these two would count the same collisions twice.
+pub spec fn double_counts(a: Paper, b: Paper) -> Bool {
+  (any name in a.data_sets { b.data_sets.has(name) })
+    and not a.correlations.has(b.id)
+    and not b.correlations.has(a.id)
+}
+
+// `winner` is the paper that `overlap` names, and it rightly displaces `paper`.
+pub spec fn displaces(winner: Paper, paper: Paper, policy: Policy, overlap: Overlap) -> Bool {
+  winner.id == overlap.winner
+    and winner.data_sets.has(overlap.data_set)
+    and paper.data_sets.has(overlap.data_set)
+    and double_counts(paper, winner)
+    and standing(winner, policy) <= standing(paper, policy)
+}
+
+// What a paper's verdict says about it, apart from which other papers are included.
+pub spec fn fits_screen(paper: Paper, policy: Policy, verdict: Verdict) -> Bool {
+  match verdict {
+    :included | :excluded(:superseded(_)) | :excluded(:overlaps(_)) => is_acceptable(paper, policy)
+    :excluded(reason) => fails_screen_for(paper, policy, reason)
+  }
+}
 
 // Returns a verdict for each paper, in the same order.
 pub fn select(papers: [Paper], policy: Policy) -> List<Verdict> {
+  claim result.size == papers.size
+  claim every at, paper in papers { fits_screen(paper, policy, result[at]) }
+  claim every i, a in papers {
+    every j, b in papers {
+      if i != j and result[i] is :included and result[j] is :included { not double_counts(a, b) }
+    }
+  }
+
+  claim every i, paper in papers {
+    if result[i] is :excluded(:overlaps(overlap)) {
+      any j, winner in papers {
+        result[j] is :included and displaces(winner, paper, policy, overlap)
+      }
+    }
+  }
+
   var verdicts = judge_eligibility(papers, policy)
   resolve_overlaps(papers, policy, edit verdicts)
   verdicts
@@ -16,6 +56,10 @@ pub fn select(papers: [Paper], policy: Policy) -> List<Verdict> {
 
 // Excludes the papers that fail the screen, and those that are superseded.
 fn judge_eligibility(papers: [Paper], policy: Policy) -> List<Verdict> {
+  claim result.size == papers.size
+  claim every at, paper in papers { fits_screen(paper, policy, result[at]) }
+  claim every verdict in result { verdict is not :excluded(:overlaps(_)) }
+
   replacements = Replacements.among(papers)
   var acceptable = Set<Text>()
   for paper in papers {
@@ -35,8 +79,54 @@ fn judge_eligibility(papers: [Paper], policy: Policy) -> List<Verdict> {
 // Goes through the papers that are still in, best first, and excludes each that would count the
 // same data again. So only a paper that ends up included can displace another.
 fn resolve_overlaps(papers: [Paper], policy: Policy, edit verdicts: List<Verdict>) {
+  require verdicts.size == papers.size
+  proved require every verdict in verdicts { verdict is not :excluded(:overlaps(_)) }
+  claim verdicts.size == papers.size
+  claim every at, was in old verdicts {
+    verdicts[at] == was or (was is :included and verdicts[at] is :excluded(:overlaps(_)))
+  }
+
+  claim every i, a in papers {
+    every j, b in papers {
+      if i != j and verdicts[i] is :included and verdicts[j] is :included {
+        not double_counts(a, b)
+      }
+    }
+  }
+
+  claim every i, paper in papers {
+    if verdicts[i] is :excluded(:overlaps(overlap)) {
+      any j, winner in papers {
+        verdicts[j] is :included and displaces(winner, paper, policy, overlap)
+      }
+    }
+  }
+
+  order = best_first(papers, policy)
   var kept = List<Size>()
-  for at in best_first(papers, policy) {
+  for place, at in order {
+    invariant verdicts.size == papers.size
+    invariant every i, was in old verdicts {
+      verdicts[i] == was or (was is :included and verdicts[i] is :excluded(:overlaps(_)))
+    }
+
+    invariant every i in kept { order[..place].has(i) and verdicts[i] is :included }
+    invariant every i in order[..place] {
+      if verdicts[i] is :included { kept.has(i) }
+    }
+
+    invariant every i in kept {
+      every j in kept {
+        if i != j { not double_counts(papers[i], papers[j]) }
+      }
+    }
+
+    invariant every i, paper in papers {
+      if verdicts[i] is :excluded(:overlaps(overlap)) {
+        any j in kept { displaces(papers[j], paper, policy, overlap) }
+      }
+    }
+
     if verdicts[at] is not :included { continue }
     match find_overlap(papers, kept, papers[at], policy) {
       some(overlap) => verdicts[at] = :excluded(:overlaps(overlap))
@@ -45,15 +135,41 @@ fn resolve_overlaps(papers: [Paper], policy: Policy, edit verdicts: List<Verdict
   }
 }
 
+// Returns the papers' positions.
 fn best_first(papers: [Paper], policy: Policy) -> List<Size> {
+  claim every at in result { at < papers.size }
+  claim every at in 0..papers.size { result.has(at) }
+  claim every later in 0..result.size {
+    every earlier in 0..later {
+      result[earlier] != result[later]
+        and standing(papers[result[earlier]], policy) <= standing(papers[result[later]], policy)
+    }
+  }
+
   standings = papers.map(paper => standing(paper, policy))
   var order = List<Size>.filled_by(papers.size, at => at)
-  order.sort_by(at => standings[at])
+  spec unsorted = order
+  prove every i in 0..papers.size { unsorted[i] == i }
+  order.sort_by(at => standings[at][..])
+  prove is_permutation(order, unsorted)
+  prove every later in 0..order.size {
+    every earlier in 0..later { order[earlier] != order[later] }
+  }
+
   order
 }
 
 // Finds the first of the `kept` papers that shares data with `paper`, with no correlation supplied.
 fn find_overlap(papers: [Paper], kept: [Size], paper: Paper, policy: Policy) -> Overlap? {
+  proved require every at in kept {
+    at < papers.size and standing(papers[at], policy) <= standing(paper, policy)
+  }
+
+  claim match result {
+    some(overlap) => any at in kept { displaces(papers[at], paper, policy, overlap) }
+    none => every at in kept { not double_counts(paper, papers[at]) }
+  }
+
   for at in kept {
     winner = papers[at]
     data_set = paper.data_sets.first_where(name => winner.data_sets.has(name)) else continue
