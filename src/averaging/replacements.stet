@@ -7,6 +7,10 @@ pub type Replacements {
 }
 
 pub fn Replacements.among(papers: [Paper]) -> Replacements {
+  claim every paper in papers {
+    every earlier in paper.replaces { result.direct(earlier).has(paper.id) }
+  }
+
   var replacers = Map<Text, List<Text>>()
   for paper in papers {
     for earlier in paper.replaces { replacers.get_or_insert(earlier, []).push(paper.id) }
@@ -16,12 +20,18 @@ pub fn Replacements.among(papers: [Paper]) -> Replacements {
   Replacements { replacers }
 }
 
-fn Replacements.direct(self, id: Str) -> List<Text> { @replacers.get(id) else [] }
+pub fn Replacements.direct(self, id: Str) -> List<Text> { @replacers.get(id) else [] }
 
 // Returns the nearest acceptable paper that replaces this one. The chain may pass through papers
 // that aren't acceptable, as when a journal article replaces a preprint that replaced this one.
 pub fn Replacements.successor(self, id: Str, acceptable: Set<Text>) -> Text? {
-  graph.first_reachable(@direct(id), later => acceptable.has(later), later => @direct(later))
+  claim if result is some(later) { acceptable.has(later) }
+  claim if result is none {
+    every later in @direct(id) { not acceptable.has(later) }
+  }
+
+  nearest_first = graph.reachable(@direct(id), later => @direct(later)).keys()
+  nearest_first.first_where(later => acceptable.has(later))
 }
 
 // Returns the ids of papers that replace one another in a circle, if there are any.

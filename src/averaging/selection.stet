@@ -31,10 +31,29 @@ pub spec fn fits_screen(paper: Paper, policy: Policy, verdict: Verdict) -> Bool 
   }
 }
 
+// This leaves out replacement through a chain, which is only tested.
+pub spec fn fits_replacements(
+  paper: Paper,
+  papers: [Paper],
+  policy: Policy,
+  verdict: Verdict,
+) -> Bool {
+  match verdict {
+    :included => every later in papers {
+      if is_acceptable(later, policy) { not later.replaces.has(paper.id) }
+    }
+    :excluded(:superseded(id)) => any later in papers {
+      later.id == id and is_acceptable(later, policy)
+    }
+    else => true
+  }
+}
+
 // Returns a verdict for each paper, in the same order.
 pub fn select(papers: [Paper], policy: Policy) -> List<Verdict> {
   claim result.size == papers.size
   claim every at, paper in papers { fits_screen(paper, policy, result[at]) }
+  claim every at, paper in papers { fits_replacements(paper, papers, policy, result[at]) }
   claim every i, a in papers {
     every j, b in papers {
       if i != j and result[i] is :included and result[j] is :included { not double_counts(a, b) }
@@ -58,22 +77,48 @@ pub fn select(papers: [Paper], policy: Policy) -> List<Verdict> {
 fn judge_eligibility(papers: [Paper], policy: Policy) -> List<Verdict> {
   claim result.size == papers.size
   claim every at, paper in papers { fits_screen(paper, policy, result[at]) }
+  claim every at, paper in papers { fits_replacements(paper, papers, policy, result[at]) }
   claim every verdict in result { verdict is not :excluded(:overlaps(_)) }
 
   replacements = Replacements.among(papers)
-  var acceptable = Set<Text>()
-  for paper in papers {
-    if screen(paper, policy) is none { acceptable.add(paper.id) }
-  }
-
-  papers.map(paper => {
-    if screen(paper, policy) is some(reason) { return Verdict.excluded(reason) }
-    if replacements.successor(paper.id, acceptable) is some(id) {
-      return Verdict.excluded(:superseded(id))
+  acceptable = acceptable_ids(papers, policy)
+  var verdicts = List<Verdict>()
+  for done, paper in papers {
+    invariant verdicts.size == done
+    invariant every at, verdict in verdicts {
+      fits_replacements(papers[at], papers, policy, verdict)
     }
 
-    Verdict.included
-  })
+    verdict: Verdict = if screen(paper, policy) is some(reason) {
+      :excluded(reason)
+    } else if replacements.successor(paper.id, acceptable) is some(id) {
+      :excluded(:superseded(id))
+    } else {
+      :included
+    }
+
+    prove fits_replacements(paper, papers, policy, verdict)
+    verdicts.push(verdict)
+  }
+
+  verdicts
+}
+
+fn acceptable_ids(papers: [Paper], policy: Policy) -> Set<Text> {
+  claim every paper in papers {
+    if is_acceptable(paper, policy) { result.has(paper.id) }
+  }
+
+  claim every id in result {
+    any paper in papers { paper.id == id and is_acceptable(paper, policy) }
+  }
+
+  var ids = Set<Text>()
+  for paper in papers {
+    if screen(paper, policy) is none { ids.add(paper.id) }
+  }
+
+  ids
 }
 
 // Goes through the papers that are still in, best first, and excludes each that would count the
