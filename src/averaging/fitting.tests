@@ -1,0 +1,45 @@
+// Makes a sample of (value, uncertainty) pairs, with the same correlation between every two.
+fn sample(pairs: [(F64, F64)], correlation: F64 = 0.0) -> Sample {
+  readings = pairs.map(((value, uncertainty)) => Reading { value, uncertainty })
+  Sample.new(readings, (_, _) => correlation)
+}
+
+fn is_close(a: F64, b: F64) -> Bool { a.is_near(b, 1e-12 * b.abs()) }
+
+test "independent readings are weighted by their inverse variances, in any unit" {
+  unit = each(1.0, 1e-200, 1e200)
+  fit = sample([(10.0 * unit, 3.0 * unit), (20.0 * unit, 4.0 * unit)]).fit()
+  expect is_close(fit.value, 13.6 * unit)
+  expect is_close(fit.uncertainty, 2.4 * unit)
+  expect is_close(fit.chi_squared, 4.0)
+}
+
+test "one reading is its own average" {
+  expect sample([(0.1, 0.3)]).fit()
+    == Fit { value: 0.1, uncertainty: 0.3, chi_squared: 0.0, count: 1 }
+}
+
+test "two correlated readings follow the textbook formula" {
+  rho = each(-0.9, 0.3, 0.5, 0.95)
+  fit = sample([(10.0, 1.0), (13.0, 2.0)], rho).fit()
+  variance_of_difference = 5.0 - 4.0 * rho
+  expect is_close(fit.value, 10.0 + 3.0 * (1.0 - 2.0 * rho) / variance_of_difference)
+  expect is_close(fit.uncertainty, (4.0 * (1.0 - rho * rho) / variance_of_difference).sqrt())
+  expect is_close(fit.chi_squared, 9.0 / variance_of_difference)
+}
+
+test "values that agree to twelve digits keep their differences" {
+  fit = sample([(1e12, 3.0), (1e12 + 10.0, 4.0)]).fit()
+  expect is_close(fit.chi_squared, 4.0)
+}
+
+test "correlations that no errors could have, or that leave nothing to average, are refused" {
+  three = [(1.0, 1.0), (2.0, 1.0), (3.0, 1.0)]
+  expect sample(three, each(1.0, -1.0)) fails :impossible_correlations(1)
+  expect sample(three, each(-0.5, -0.6)) fails :impossible_correlations(2)
+  expect sample(three, each(-0.499, 0.999999)).fit().value.is_near(2.0, 1e-6)
+}
+
+test "a result that a float can't hold is refused" {
+  expect sample([(1e300, 1e-300), (-1e300, 1e-300)]).fit() fails :overflow
+}

@@ -1,0 +1,41 @@
+// Turns correlated errors into independent ones, by the Cholesky factor of their correlation
+// matrix.
+
+// If the earlier errors leave less than this share of a new one's variance unexplained, the matrix
+// can't be told from a singular one, and an average would be mostly round-off.
+const least_own_variance = 1e-9
+
+// A lower triangular matrix. Most results are independent, so it stores no zeros.
+pub type Whitener { rows: List<Row> = [] }
+
+type Row { terms: List<Term>, diagonal: F64 }
+type Term { column: Size, factor: F64 }
+
+pub fn Whitener.new() -> Whitener { Whitener {} }
+
+// Adds an error, given its correlation with each earlier one. Returns false, and adds nothing, if
+// the correlations contradict one another or leave it no variance of its own.
+pub fn Whitener.add(edit self, take correlations: List<F64>) -> Bool {
+  var terms = List<Term>(), own_variance = 1.0
+  for column, factor in @whiten(correlations) {
+    if factor != 0.0 { terms.push(Term { column, factor }) }
+    own_variance -= factor * factor
+  }
+
+  is_possible = own_variance >= least_own_variance
+  if is_possible { @rows.push(Row { terms, diagonal: own_variance.sqrt() }) }
+  is_possible
+}
+
+// The dot product of two whitened vectors is their product through the inverse of the correlations.
+pub fn Whitener.whiten(self, take vector: List<F64>) -> List<F64> {
+  require vector.size == @rows.size
+
+  for at, row in @rows {
+    var rest = vector[at]
+    for term in row.terms { rest -= term.factor * vector[term.column] }
+    vector[at] = rest / row.diagonal
+  }
+
+  vector
+}
