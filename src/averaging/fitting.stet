@@ -24,18 +24,24 @@ pub fn Sample.new(take readings: List<Reading>, correlation: fn(Size, Size) -> F
   Sample { readings, whitener }
 }
 
-pub fn Sample.fit(self) -> Fit {
+// Fits all the readings, or all but the one at `without`.
+//
+// Subtracting that reading's share from the whole χ² would be quicker, but if it's far off, as when
+// its unit is wrong, the rest would be lost in round-off.
+pub fn Sample.fit(self, without: Size? = none) -> Fit {
+  require if without is some(at) { at < @readings.size and @readings.size > 1 }
+
   // Everything is measured from the most precise reading, in units of its uncertainty. That keeps
   // the digits of values that agree to many places, and keeps tiny units from underflowing.
-  origin = @readings.min_by(reading => reading.uncertainty) else panic("a sample isn't empty")
-  slopes = @whitener.whiten(@readings.map(reading => origin.uncertainty / reading.uncertainty))
-  var pulls = @whitener.whiten(@readings.map(reading => pull(reading, origin)))
+  origin = @most_precise(without)
+  slopes = @whitened(without, reading => origin.uncertainty / reading.uncertainty)
+  var pulls = @whitened(without, reading => (reading.value - origin.value) / reading.uncertainty)
   shift = project_out(slopes, edit pulls)
   fit = Fit {
     value: origin.value + shift * origin.uncertainty,
     uncertainty: origin.uncertainty / dot(slopes, slopes).sqrt(),
     chi_squared: dot(pulls, pulls),
-    count: @readings.size,
+    count: if without is none { @readings.size } else { @readings.size - 1 },
   }
 
   if not (fit.value.is_finite() and fit.uncertainty.is_finite() and fit.chi_squared.is_finite()) {
@@ -45,8 +51,24 @@ pub fn Sample.fit(self) -> Fit {
   fit
 }
 
-fn pull(reading: Reading, origin: Reading) -> F64 {
-  (reading.value - origin.value) / reading.uncertainty
+fn Sample.most_precise(self, without: Size?) -> Reading {
+  var others = copy @readings
+  if without is some(at) { _ = others.remove(at) }
+  others.min_by(reading => reading.uncertainty) else panic("a reading is left")
+}
+
+// Whitens one number from each reading. Leaving a reading out is the same as letting it take any
+// value, so nothing is kept of the direction in which it would move the result.
+fn Sample.whitened(self, without: Size?, number_of: fn(Reading) -> F64) -> List<F64> {
+  var numbers = @readings.map(number_of)
+  left_out = without else return @whitener.whiten(numbers)
+  numbers[left_out] = 0.0
+  var direction = List.filled(numbers.size, 0.0)
+  direction[left_out] = 1.0
+
+  var whitened = @whitener.whiten(numbers)
+  _ = project_out(@whitener.whiten(direction), edit whitened)
+  whitened
 }
 
 // Subtracts the multiple of `direction` that leaves `vector` shortest, and returns that multiple.
