@@ -10,4 +10,9 @@ pub data Policy {
   accepted_statuses: AcceptedStatuses,
   accepted_assumptions: List<Name> = [],
   preferences: List<Preference>,  // Each one only settles what those before it leave tied.
+  band_limits: BandLimits = BandLimits {},
 }
+
+// The largest scale factor that each band takes.
+pub data BandLimits { consistent: F64 = 1.0, strained: F64 = 2.0 }
+  where 0.0 < consistent <= strained, "must have 0 < consistent <= strained"

@@ -1,0 +1,40 @@
+// Grades how well the readings of a fit agree.
+import ./fitting { Fit }
+import ./policies { BandLimits }
+
+// Fewer than two results can't agree or disagree, so they're ungraded.
+pub type Band = ungraded | consistent | strained | discrepant
+
+// Returns √(χ² / (N − 1)), or none for a single reading. It's rounded to the two places that are
+// reported, so that the band matches the printed number, and so that round-off can't push a factor
+// that's exactly at a limit over it.
+pub fn scale_factor(fit: Fit) -> F64? {
+  claim (result is none) == (fit.count < 2)
+
+  if fit.count < 2 { return none }
+  (fit.chi_squared / F64(fit.count - 1)).sqrt().round_to(2)
+}
+
+pub fn grade(scale: F64?, limits: BandLimits) -> Band {
+  claim (result is :ungraded) == (scale is none)
+  claim if scale is some(factor) {
+    (result is :consistent) == (factor <= limits.consistent)
+      and (result is :discrepant) == not (factor <= limits.strained)
+  }
+
+  factor = scale else return :ungraded
+  if factor <= limits.consistent { return :consistent }
+  if factor <= limits.strained { :strained } else { :discrepant }
+}
+
+// A larger scatter is never given a better band.
+pub proof fn more_scatter_is_no_better(smaller: F64, larger: F64, limits: BandLimits) {
+  require smaller <= larger
+  claim Int(grade(smaller, limits)) <= Int(grade(larger, limits))
+}
+
+// Widens the fit's uncertainty to cover the scatter. Close agreement never narrows it.
+pub fn scaled_uncertainty(fit: Fit) -> F64 {
+  if scale_factor(fit) is some(factor) and factor > 1.0 { return fit.uncertainty * factor }
+  fit.uncertainty
+}
