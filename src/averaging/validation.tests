@@ -1,0 +1,37 @@
+import ./papers { Coefficient }
+import ./samples { paper }
+
+fn correlated(id: Str, other: Str, coefficient: Coefficient) -> Paper {
+  var result = paper(id)
+  result.correlations[other] = coefficient
+  result
+}
+
+test "ids are distinct" {
+  expect validate([paper("a"), paper("b"), paper("a")]) fails :duplicate_id("a")
+}
+
+test "a paper only refers to other papers that were submitted" {
+  expect validate([Paper { ..paper("a"), replaces: ["b"] }]) fails :unknown_id("a", "b")
+  expect validate([correlated("a", "b", 0.5)]) fails :unknown_id("a", "b")
+  expect validate([correlated("a", "a", 0.5)]) fails :correlated_with_itself("a")
+  expect validate([Paper { ..paper("a"), replaces: ["a"] }]) fails :replacement_cycle(["a"])
+}
+
+test "both papers may give their correlation, if they agree" {
+  validate([correlated("a", "b", 0.5), correlated("b", "a", 0.5)])
+  expect validate([
+    correlated("a", "b", 0.5),
+    correlated("b", "a", 0.4),
+  ]) fails :conflicting_correlations("a", "b")
+}
+
+test "a data set has one spelling" {
+  first = Paper { ..paper("a"), data_sets: ["Run 2"] }
+  validate([first, Paper { ..paper("b"), data_sets: ["Run 2", "Run 2b"] }])
+  other = each("run 2", "Run 2 ", "Run2", "RUN-2", "run_2", "Run\u{A0}2", "Run\u{2013}2")
+  expect validate([first, Paper { ..paper("b"), data_sets: [other] }]) fails :two_spellings(
+    "Run 2",
+    _,
+  )
+}
