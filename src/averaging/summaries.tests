@@ -1,0 +1,58 @@
+import ./samples { paper }
+
+// Measurements "0", "1" and so on, each with an uncertainty of 1.
+fn measured(values: [Value]) -> List<Measurement> {
+  List.filled_by(values.size, at => Measurement { paper: paper("{at}"), value: values[at] })
+}
+
+fn average(measurements: [Measurement]) -> Average {
+  summarize(measurements, BandLimits {}) else panic("there are measurements")
+}
+
+fn pivotal_bands(values: [Value]) -> List<(Text, Band)> {
+  average(measured(values)).pivotal.map(each => (each.id, each.band_without))
+}
+
+test "nothing has no average, and a lone result is ungraded" {
+  expect summarize([], BandLimits {}) is none
+  lone = average(measured([7.0]))
+  expect lone.value == 7.0 and lone.band == :ungraded and lone.pivotal.is_empty()
+}
+
+test "an outlier stays in the average, and is named" {
+  expect average(measured([0.0, 0.0, 8.0, 0.0])) == Average {
+    value: 2.0,
+    uncertainty: 0.5,
+    scaled_uncertainty: 2.0,
+    chi_squared: 48.0,
+    degrees_of_freedom: 3,
+    scale_factor: 4.0,
+    band: :discrepant,
+    pivotal: [Pivotal { id: "2", band_without: :consistent, scale_factor_without: 0.0 }],
+  }
+}
+
+test "a result is also named if the band is worse without it, or can't be graded" {
+  expect pivotal_bands([-1.0, 0.0, 1.0]) == [("1", :strained)]
+  expect pivotal_bands([0.0, 1.0]) == [("0", :ungraded), ("1", :ungraded)]
+}
+
+test "no single result decides the band of two distant camps" {
+  expect pivotal_bands([0.0, 0.0, 9.0, 9.0]).is_empty()
+}
+
+test "a correlation counts, even between papers that share no data" {
+  var pair = measured([0.0, 2.0])
+  expect average(pair).band == :strained
+  pair[1].paper.correlations["0"] = 0.875
+  expect average(pair).scale_factor == 4.0
+  pair[1].paper.correlations["0"] = 1.0
+  expect average(pair) fails :impossible_correlations("1")
+}
+
+test "an uncertainty that a float can't hold is refused" {
+  var pair = measured([0.0, 2.0])
+  largest = F64.max_value()
+  pair[each(0, 1)].paper.uncertainties = [largest, largest]
+  expect average(pair) fails :overflow
+}
