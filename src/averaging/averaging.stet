@@ -1,0 +1,121 @@
+// Decides which published measurements enter a particle property's average, and grades how well
+// those agree. This is the library's public face, and `review` is its one call.
+
+pub module
+
+import ./agreement
+import ./papers
+import ./policies
+import ./problems
+import ./selection { displaces, double_counts, fits_replacements, fits_screen, select }
+import ./summaries { summarize }
+import ./validation { validate }
+import ./verdicts
+
+// What a reviewer supplies.
+pub type Measurement = summaries.Measurement
+pub type Value = summaries.Value
+pub type Paper = papers.Paper
+pub type Name = papers.Name
+pub type Year = papers.Year
+pub type Status = papers.Status
+pub type Uncertainty = papers.Uncertainty
+pub type Coefficient = papers.Coefficient
+pub type Policy = policies.Policy
+pub type AcceptedStatuses = policies.AcceptedStatuses
+pub type Preference = policies.Preference
+pub type BandLimits = policies.BandLimits
+
+// What comes back.
+pub type Verdict = verdicts.Verdict
+pub type Reason = verdicts.Reason
+pub type Overlap = verdicts.Overlap
+pub type Average = summaries.Average
+pub type Band = agreement.Band
+pub type Pivotal = summaries.Pivotal
+pub type Problem = problems.Problem
+
+pub data Entry { id: Text, verdict: Verdict }
+
+pub data Report {
+  entries: List<Entry>,  // in the order of submission
+  average: Average?,     // This is none if nothing was included.
+}
+
+pub fn review(measurements: [Measurement], policy: Policy) -> Report fails Problem {
+  spec submitted = papers_of(measurements)
+
+  // Every measurement appears exactly once.
+  claim if succeeds {
+    result.entries.size == measurements.size and every i, measurement in measurements {
+      every j, entry in result.entries { (entry.id == measurement.paper.id) == (i == j) }
+    }
+  }
+
+  // No two included results share a data set, unless their correlation is supplied.
+  claim if succeeds {
+    every i, a in measurements {
+      every j, b in measurements {
+        if i != j
+            and result.entries[i].verdict is :included
+            and result.entries[j].verdict is :included {
+          not double_counts(a.paper, b.paper)
+        }
+      }
+    }
+  }
+
+  // What's included is acceptable and isn't replaced, and each reason is true.
+  claim if succeeds {
+    every at, measurement in measurements {
+      fits_screen(measurement.paper, policy, result.entries[at].verdict)
+        and fits_replacements(measurement.paper, submitted, policy, result.entries[at].verdict)
+    }
+  }
+
+  claim if succeeds {
+    every i, loser in measurements {
+      if result.entries[i].verdict is :excluded(:overlaps(overlap)) {
+        any j, winner in measurements {
+          result.entries[j].verdict is :included
+            and displaces(winner.paper, loser.paper, policy, overlap)
+        }
+      }
+    }
+  }
+
+  // The verdicts follow from the papers alone.
+  claim if succeeds {
+    every at, entry in result.entries { entry.verdict == select(submitted, policy)[at] }
+  }
+
+  all_papers = papers_of(measurements)
+  validate(all_papers)
+  all_verdicts = select(all_papers, policy)
+  var included = List<Measurement>()
+  for at, measurement in measurements {
+    if all_verdicts[at] is :included { included.push(measurement) }
+  }
+
+  Report {
+    entries: List.filled_by(measurements.size, at => Entry {
+      id: all_papers[at].id,
+      verdict: all_verdicts[at],
+    }),
+    average: summarize(included, policy.band_limits),
+  }
+}
+
+fn papers_of(measurements: [Measurement]) -> List<Paper> {
+  measurements.map(measurement => measurement.paper)
+}
+
+// A result is never excluded for disagreeing: whatever the values are, the verdicts are the same.
+pub proof fn values_decide_nothing(a: [Measurement], b: [Measurement], policy: Policy) {
+  require a.size == b.size, every at in 0..a.size { identical(a[at].paper, b[at].paper) }
+  claim if select(papers_of(a), policy) returns _ {  // which `review(a, policy)` calls
+    if review(a, policy) returns first and review(b, policy) returns second {
+      first.entries == second.entries
+    }
+  }
+}
