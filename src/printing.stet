@@ -1,0 +1,103 @@
+// Writes a report for a person to read.
+import averaging { Average, Overlap, Preference, Reason, Report }
+import printf
+
+pub fn report_text(report: Report, unit: Str) -> Text {
+  var included = List<Text>(), excluded = List<Text>()
+  for entry in report.entries {
+    match entry.verdict {
+      :included => included.push(entry.id)
+      :excluded(reason) => excluded.push("{entry.id}: {reason_text(reason)}")
+    }
+  }
+
+  var lines: List<Text> = match report.average {
+    some(average) => average_lines(average, unit)
+    none => ["No average: nothing is included."]
+  }
+
+  lines += section("Included", included) + section("Excluded", excluded)
+  if report.average is some(average) {
+    lines += section("Removing one would change the band", pivotal_lines(average))
+  }
+
+  // Names come from the input, and mustn't be able to forge a line of the report.
+  lines.map(line => printf.replace_control_chars(line) + "\n").join("")
+}
+
+fn section(title: Str, items: [Text]) -> List<Text> {
+  var lines: List<Text> = ["", "{title} ({items.size})"]
+  for item in items { lines.push("  {item}") }
+  lines
+}
+
+fn average_lines(average: Average, unit: Str) -> List<Text> {
+  plain = "Average: {quantity_text(average.value, average.uncertainty, unit)}"
+  scale = average.scale_factor else return [plain, "Agreement: ungraded (a single result)"]
+  var lines: List<Text> = [plain]
+  if scale > 1.0 {
+    lines.push("Scaled: {quantity_text(average.value, average.scaled_uncertainty, unit)}")
+  }
+
+  freedom = average.degrees_of_freedom.with_noun("degree", "degrees")
+  details = "scale factor {scale.to_fixed(2)}, χ² {average.chi_squared.to_fixed(2)}"
+  lines.push("Agreement: {average.band.name} ({details} for {freedom} of freedom)")
+  lines
+}
+
+fn pivotal_lines(average: Average) -> List<Text> {
+  average.pivotal.map(pivotal => {
+    line = "{pivotal.id}: {pivotal.band_without.name} without it"
+    scale = pivotal.scale_factor_without else return line
+    "{line} (scale factor {scale.to_fixed(2)})"
+  })
+}
+
+fn reason_text(reason: Reason) -> Text {
+  match reason {
+    :status_not_accepted(status) => "the policy doesn't accept the status '{status.name}'"
+    :assumption_not_accepted(name) => "the policy doesn't accept the assumption '{name}'"
+    :no_uncertainty => "it gives no uncertainty"
+    :no_data_set => "it names no data set"
+    :superseded(successor) => "superseded by {successor}"
+    :overlaps(overlap) => overlap_text(overlap)
+  }
+}
+
+fn overlap_text(overlap: Overlap) -> Text {
+  merit = if overlap.decided_by is some(preference) {
+    merit_text(preference)
+  } else {
+    "ties on the preferences and has the first id"
+  }
+
+  "shares '{overlap.data_set}' with {overlap.winner}, which {merit} (no correlation supplied)"
+}
+
+table merit_text(preference: Preference) -> Str {
+  :smallest_uncertainty => "is more precise"
+  :newest               => "is newer"
+  :best_status          => "has a better status"
+  :most_data_sets       => "uses more data sets"
+}
+
+// Shows at least two digits of the uncertainty, and the value to the same place.
+fn quantity_text(value: F64, uncertainty: F64, unit: Str) -> Text {
+  last_place = exponent(uncertainty) - 1
+  numbers = if -12 <= last_place <= 6 {
+    places = max(-last_place, 0)
+    "{value.to_fixed(places)} ± {uncertainty.to_fixed(places)}"
+  } else {
+    // A float has no more than 16 digits after its first.
+    places = (exponent(value) - last_place).clamp(0, 16)
+    "{printf.format_double(value, 'e', places)} ± {printf.format_double(uncertainty, 'e', 1)}"
+  }
+
+  if unit.is_empty() { numbers } else { "{numbers} {unit}" }
+}
+
+// The power of ten of a finite number's first digit, once it's rounded to two digits.
+fn exponent(number: F64) -> Int {
+  written = printf.format_double(number, 'e', 1)
+  written.cut('e').1?.to_int() else panic("a finite number is written with an exponent")
+}
