@@ -1,0 +1,58 @@
+#!/usr/bin/env python3
+"""Runs the built program on submissions far larger than any real one, whose answers are known.
+
+A first argument multiplies the sizes.
+"""
+import json
+import math
+import os
+import subprocess
+import sys
+import time
+
+SCALE = int(sys.argv[1]) if len(sys.argv) > 1 else 1
+POLICY = {"accepted_statuses": ["published"], "preferences": ["smallest_uncertainty"]}
+
+
+def measurement(number, **changes):
+    return {"id": f"m{number}", "year": 2020, "status": "published", "value": 0,
+            "uncertainties": [1], "data_sets": [f"run {number}"], **changes}
+
+
+def review(name, measurements):
+    """Returns the included ids and the average."""
+    source = json.dumps({"policy": POLICY, "measurements": measurements}).encode()
+    start = time.monotonic()
+    output = subprocess.check_output([os.environ["PROGRAM"], "--json"], input=source)
+    print(f"{len(measurements)} {name}: {time.monotonic() - start:.1f} s")
+    report = json.loads(output)
+    assert [entry["id"] for entry in report["entries"]] == [m["id"] for m in measurements]
+    return [e["id"] for e in report["entries"] if e["verdict"] == "included"], report["average"]
+
+
+def check_one_outlier(name, n, rho):
+    """All are 0 but the first, which is n, and every two have the correlation rho."""
+    measurements = [measurement(i) for i in range(n)]
+    measurements[0]["value"] = n
+    if rho:
+        for i, each in enumerate(measurements):
+            each.update(data_sets=["shared"], correlations={f"m{j}": rho for j in range(i)})
+    included, average = review(name, measurements)
+    assert len(included) == n
+    assert math.isclose(average["value"], 1)
+    assert math.isclose(average["uncertainty"], math.sqrt((1 + (n - 1) * rho) / n))
+    assert math.isclose(average["chi_squared"], n * (n - 1) / (1 - rho))
+    assert average["pivotal"] == [
+        {"id": "m0", "band_without": "consistent", "scale_factor_without": 0}]
+
+
+check_one_outlier("independent", 3000 * SCALE, 0)
+check_one_outlier("all correlated", 300 * SCALE, 0.5)
+
+n = 2000 * SCALE
+chain = [measurement(i, replaces=[f"m{i - 1}"] if i else []) for i in range(n)]
+assert review("in a chain of replacements", chain)[0] == [f"m{n - 1}"]
+
+ladder = [measurement(i, uncertainties=[1 + i], data_sets=[f"run {i}", f"run {i + 1}"])
+          for i in range(n)]
+assert review("each overlapping the next", ladder)[0] == [f"m{i}" for i in range(0, n, 2)]
