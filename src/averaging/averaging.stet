@@ -65,7 +65,7 @@ pub fn review(measurements: [Measurement], policy: Policy) -> Report fails Probl
     }
   }
 
-  // What's included is acceptable and isn't replaced, and each reason is true.
+  // What's included is acceptable and isn't replaced, and each exclusion has its grounds.
   claim if succeeds {
     every at, measurement in measurements {
       fits_screen(measurement.paper, policy, result.entries[at].verdict)

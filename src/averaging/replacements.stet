@@ -11,6 +11,10 @@ pub fn Replacements.among(papers: [Paper]) -> Replacements {
     every earlier in paper.replaces { result.direct(earlier).has(paper.id) }
   }
 
+  claim every id, _ in result.replacers {
+    any paper in papers { paper.replaces.any(earlier => earlier == id) }
+  }
+
   var replacers = Map<Text, List<Text>>()
   for paper in papers {
     for earlier in paper.replaces { replacers.get_or_insert(earlier, []).push(paper.id) }
@@ -25,7 +29,7 @@ pub fn Replacements.direct(self, id: Str) -> List<Text> { @replacers.get(id) els
 // Returns the nearest acceptable paper that replaces this one. The chain may pass through papers
 // that aren't acceptable, as when a journal article replaces a preprint that replaced this one.
 pub fn Replacements.successor(self, id: Str, acceptable: Set<Text>) -> Text? {
-  claim if result is some(later) { acceptable.has(later) }
+  claim if result is some(later) { acceptable.has(later) and @direct(id).size > 0 }
   claim if result is none {
     every later in @direct(id) { not acceptable.has(later) }
   }

@@ -42,9 +42,8 @@ pub spec fn fits_replacements(
     :included => every later in papers {
       if is_acceptable(later, policy) { not later.replaces.has(paper.id) }
     }
-    :excluded(:superseded(id)) => any later in papers {
-      later.id == id and is_acceptable(later, policy)
-    }
+    :excluded(:superseded(id)) => (any later in papers { later.replaces.has(paper.id) })
+      and any later in papers { later.id == id and is_acceptable(later, policy) }
     else => true
   }
 }
