@@ -23,3 +23,18 @@ SPEC.md leaves these open. Each says what the program does today.
 5. The average and its band come from the included results alone, with their correlations.
 6. A result is named as deciding the band exactly when the band is different without it.
 7. The order in which measurements are submitted changes no verdict and no number.
+
+## Other rules
+- A measurement gets one reason, the first that applies: its status, an assumption, no uncertainty,
+  no data set, a replacement, an overlap.
+- A superseded result's reason names its nearest acceptable replacement, which may itself be
+  superseded. An overlap's names the most preferred included result that it conflicts with.
+- Uncertainties that agree to 12 significant digits tie.
+- A data set doesn't contain another. A paper that uses several periods has to list each of them.
+- A correlation of 0 counts as supplied. A correlation doesn't save a superseded result.
+- Correlations are only tested for contradiction among the included results. They count as total
+  when they leave a result less than a billionth of its variance to itself.
+- A strong correlation can put the average outside the range of the values, as least squares does.
+- A discrepant set still gets its average. Whether to quote it is the reviewer's choice.
+- Of two included results, both are named as deciding the band, since one alone is ungraded.
+- The text report shows at least two digits of an uncertainty, and the value to the same place.
