@@ -1,4 +1,4 @@
-import averaging { Entry }
+import averaging { Band, Entry, Pivotal }
 
 test "a value is shown to the second digit of its uncertainty" {
   expect quantity_text(80.36921, 0.01333, "GeV") == "80.369 ± 0.013 GeV"
@@ -15,10 +15,77 @@ test "any finite numbers can be shown" (value: F64, uncertainty: F64) {
   }
 }
 
+test reason_text {
+  :status_not_accepted(:preprint) => "the policy doesn't accept the status 'preprint'"
+  :assumption_not_accepted("CPT") => "the policy doesn't accept the assumption 'CPT'"
+  :no_uncertainty                 => "it gives no uncertainty"
+  :no_data_set                    => "it names no data set"
+  :superseded("b")                => "superseded by b"
+}
+
 test "an overlap names the data set, the winner and what decided" {
-  overlap = Overlap { winner: "b", data_set: "Run 2", decided_by: :newest }
-  expect overlap_text(overlap) == "shares 'Run 2' with b, which is newer (no correlation supplied)"
-  expect overlap_text(Overlap { ..overlap, decided_by: none }).contains("has the first id")
+  decided_by: Preference? =
+    each(none, :smallest_uncertainty, :newest, :best_status, :most_data_sets)
+  merit = match decided_by {
+    none => "ties on the preferences and has the first id"
+    some(:smallest_uncertainty) => "is more precise"
+    some(:newest) => "is newer"
+    some(:best_status) => "has a better status"
+    some(:most_data_sets) => "uses more data sets"
+  }
+
+  expect reason_text(:overlaps(Overlap { winner: "b", data_set: "Run 2", decided_by }))
+    == "shares 'Run 2' with b, which {merit} (no correlation supplied)"
+}
+
+// The average of two results, whose uncertainty is 0.5.
+fn scattered(scale: F64, band: Band) -> Average {
+  Average {
+    value: 10.0,
+    uncertainty: 0.5,
+    scaled_uncertainty: 0.5 * max(scale, 1.0),
+    chi_squared: scale * scale,
+    degrees_of_freedom: 1,
+    scale_factor: scale,
+    band,
+    pivotal: [],
+  }
+}
+
+test "the scaled uncertainty is shown exactly when the factor is above 1, whatever the band" {
+  hundredths = each(0, 99, 100, 101, 150, 200, 201, 900)
+  average = scattered(F64(hundredths) / 100.0, each(Band.consistent, :strained, :discrepant))
+  lines = average_lines(average, "")
+  expect lines.count(line => line.starts_with("Scaled: ")) == if hundredths > 100 { 1 } else { 0 }
+}
+
+test "each number and each result is on its own line of the report" {
+  entries = [
+    Entry { id: "c", verdict: :included },
+    Entry { id: "b", verdict: :excluded(:no_uncertainty) },
+    Entry { id: "a", verdict: :included },
+  ]
+  pivotal = [
+    Pivotal { id: "a", band_without: :ungraded, scale_factor_without: none },
+    Pivotal { id: "c", band_without: :discrepant, scale_factor_without: 2.5 },
+  ]
+  average = Average { ..scattered(1.5, :strained), pivotal }
+  expect report_text(Report { entries, average }, "MeV").lines() == [
+    "Average: 10.00 ± 0.50 MeV",
+    "Scaled: 10.00 ± 0.75 MeV",
+    "Agreement: strained (scale factor 1.50, χ² 2.25 for 1 degree of freedom)",
+    "",
+    "Included (2)",
+    "  c",
+    "  a",
+    "",
+    "Excluded (1)",
+    "  b: it gives no uncertainty",
+    "",
+    "Removing one would change the band (2)",
+    "  a: ungraded without it",
+    "  c: discrepant without it (scale factor 2.50)",
+  ]
 }
 
 test "an id can't forge a line" {
