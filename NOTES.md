@@ -37,4 +37,5 @@ SPEC.md leaves these open. Each says what the program does today.
 - A strong correlation can put the average outside the range of the values, as least squares does.
 - A discrepant set still gets its average. Whether to quote it is the reviewer's choice.
 - Of two included results, both are named as deciding the band, since one alone is ungraded.
-- The text report shows at least two digits of an uncertainty, and the value to the same place.
+- The text report shows at least two digits of an uncertainty, and the value to the same place. With
+  an exponent, a value has at least one digit, and no more than a float holds.

@@ -83,21 +83,30 @@ table merit_text(preference: Preference) -> Str {
 
 // Shows at least two digits of the uncertainty, and the value to the same place.
 fn quantity_text(value: F64, uncertainty: F64, unit: Str) -> Text {
-  last_place = exponent(uncertainty) - 1
+  two_digits = printf.format_double(uncertainty, 'e', 1)
+  last_place = exponent(two_digits) - 1
   numbers = if -12 <= last_place <= 6 {
     places = max(-last_place, 0)
     "{value.to_fixed(places)} ± {uncertainty.to_fixed(places)}"
   } else {
-    // A float has no more than 16 digits after its first.
-    places = (exponent(value) - last_place).clamp(0, 16)
-    "{printf.format_double(value, 'e', places)} ± {printf.format_double(uncertainty, 'e', 1)}"
+    "{scientific_text(value, last_place)} ± {two_digits}"
   }
 
   if unit.is_empty() { numbers } else { "{numbers} {unit}" }
 }
 
-// The power of ten of a finite number's first digit, once it's rounded to two digits.
-fn exponent(number: F64) -> Int {
-  written = printf.format_double(number, 'e', 1)
+// Writes a number with an exponent, down to the digit that's worth 10 to the power `last_place`.
+fn scientific_text(number: F64, last_place: Int) -> Text {
+  // A float has no more than 16 digits after its first.
+  first_place = exponent(printf.format_double(number, 'e', 16))
+  places = (first_place - last_place).clamp(0, 16)
+  written = printf.format_double(number, 'e', places)
+
+  // Rounding up to a power of ten, as from 9.999 to 10.00, makes room for one more digit.
+  if exponent(written) == first_place or first_place < last_place { return written }
+  written.replace("e", if places == 0 { ".0e" } else { "0e" })
+}
+
+fn exponent(written: Str) -> Int {
   written.cut('e').1?.to_int() else panic("a finite number is written with an exponent")
 }

@@ -9,6 +9,25 @@ test "a value is shown to the second digit of its uncertainty" {
   expect quantity_text(2.5e20, 1e19, "") == "2.50e+20 ± 1.0e+19"
 }
 
+test "a value just under a power of ten is shown to the same place too" {
+  expect quantity_text(9.96e20, 1.2e17, "") == "9.9600e+20 ± 1.2e+17"
+  expect quantity_text(9.99999e20, 1.2e17, "") == "1.00000e+21 ± 1.2e+17"
+  expect quantity_text(-9.7e16, 1.2e17, "") == "-1.0e+17 ± 1.2e+17"
+}
+
+test "what's shown reads back, in any unit" (digits: i32, error_digits: u8, power: i8) {
+  scale = 10.0.powi(power)
+  value = F64(digits) * scale
+  uncertainty = (F64(error_digits) + 0.7) * scale
+  [shown_value, shown_error] = quantity_text(value, uncertainty, "").split_text(" ± ").list() else {
+    panic("there's a number on each side of the ±")
+  }
+
+  // Half of the second digit's place is at most a twentieth of a number.
+  expect shown_value.to_float() is some(shown) and shown.is_near(value, 0.051 * uncertainty)
+  expect shown_error.to_float() is some(shown) and shown.is_near(uncertainty, 0.051 * uncertainty)
+}
+
 test "any finite numbers can be shown" (value: F64, uncertainty: F64) {
   if value.is_finite() and uncertainty.is_finite() {
     expect quantity_text(value, uncertainty.abs(), "").contains(" ± ")
