@@ -62,10 +62,16 @@ fn check_spellings(papers: [Paper]) {
 fn spelling_key(name: Str) -> Text {
   var key = ""
   for char in unicode.name_key(name).chars {
-    // U+00A0 is the no-break space, and U+2010 to U+2015 are dashes. Both come with pasted text.
-    is_separator = char.is_space() or char is '-' | '_' or Int(char) is 0xA0 | 0x2010..=0x2015
-    if not is_separator { key.push_char(char) }
+    if not is_separator(char) { key.push_char(char) }
   }
 
   key
+}
+
+// Text that's pasted from a paper brings the minus sign, and characters that can't be seen.
+fn is_separator(char: Char) -> Bool {
+  char.is_space()
+    or char is '_' | '\u{2212}'
+    or unicode.category(char) is :dash_punctuation
+    or unicode.is_default_ignorable(char)
 }

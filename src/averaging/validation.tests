@@ -35,3 +35,10 @@ test "a data set has one spelling" {
     _,
   )
 }
+
+test "a minus sign or an invisible character doesn't hide a shared data set" {
+  between = each("\u{2212}", "\u{FF0D}", "\u{2009}", "\u{AD}", " \u{200B}", " \u{FEFF}")
+  first = Paper { ..paper("a"), data_sets: ["Run 2"] }
+  pasted = Paper { ..paper("b"), data_sets: ["Run{between}2"] }
+  expect validate([first, pasted]) fails :two_spellings("Run 2", _)
+}
