@@ -1,7 +1,7 @@
 // Compares whole reviews of random submissions with a slow model, which calls none of the library.
 import random
 import ./averaging {
-  Band, BandLimits, Measurement, Overlap, Paper, Policy, Preference, Status, Uncertainty, Verdict,
+  Average, Band, BandLimits, Measurement, Paper, Policy, Preference, Reason, Status, Verdict,
   review,
 }
 
@@ -10,6 +10,8 @@ fn random_measurements(edit rng: random.Rng) -> List<Measurement> {
   var ids: List<Text> = ["a", "b", "c", "d", "e", "f", "g", "h", "i"]
   rng.shuffle(edit ids)
   ids.truncate(rng.below(10))
+  data_set_count = rng.between(3, 12)
+  replacement_chance = if rng.chance(0.7) { 0.1 } else { 0.4 }
   var measurements = List<Measurement>()
   for at, id in ids {
     var paper = Paper {
@@ -20,13 +22,13 @@ fn random_measurements(edit rng: random.Rng) -> List<Measurement> {
       data_sets: [],
     }
 
-    for _ in 0..rng.below(8).ceil_div(3) { paper.data_sets.push("run {rng.below(9)}") }
-    if rng.chance(0.2) {
-      paper.assumptions.push(if rng.chance(0.5) { "safe" } else { "bold" })
+    for _ in 0..rng.below(8).ceil_div(3) { paper.data_sets.push("run {rng.below(data_set_count)}") }
+    for assumption in ["bold", "safe", "rash"] {
+      if rng.chance(0.07) { paper.assumptions.push(assumption) }
     }
 
     for earlier in ids[..at] {
-      if rng.chance(0.1) { paper.replaces.push(earlier) }
+      if rng.chance(replacement_chance) { paper.replaces.push(earlier) }
 
       // Eight of these add up to less than 1, so the correlations are always possible.
       if rng.chance(0.5) { paper.correlations[earlier] = 0.24 * rng.float() - 0.12 }
@@ -41,33 +43,55 @@ fn random_measurements(edit rng: random.Rng) -> List<Measurement> {
 
 fn random_policy(edit rng: random.Rng) -> Policy {
   statuses: List<Status> = [:published, :accepted, :preprint, :conference]
+  consistent = rng.between(30, 200)
+  strained = consistent + rng.below(3) * rng.below(80)
   Policy {
     accepted_statuses: rng.sample(statuses, rng.between(2, 4)),
     accepted_assumptions: ["safe"],
     preferences: rng.sample(Preference.all, rng.below(5)),
-    band_limits: BandLimits { consistent: 1.0, strained: 1.5 },
+    band_limits: BandLimits {
+      consistent: F64(consistent) / 100.0,
+      strained: F64(strained) / 100.0,
+    },
   }
 }
 
 fn variance(paper: Paper) -> F64 { paper.uncertainties.sum(part => part * part) }
 
-fn passes(paper: Paper, policy: Policy) -> Bool {
-  policy.accepted_statuses.has(paper.status)
-    and not paper.assumptions.has("bold")
-    and variance(paper) > 0.0
-    and paper.data_sets.size > 0
+// Every reason that the screen has to refuse the paper, in the order that NOTES.md gives.
+fn objections(paper: Paper, policy: Policy) -> List<Reason> {
+  var reasons = List<Reason>()
+  if not policy.accepted_statuses.has(paper.status) {
+    reasons.push(:status_not_accepted(paper.status))
+  }
+
+  for assumption in paper.assumptions {
+    if assumption != "safe" { reasons.push(:assumption_not_accepted(assumption)) }
+  }
+
+  if variance(paper) == 0.0 { reasons.push(:no_uncertainty) }
+  if paper.data_sets.size == 0 { reasons.push(:no_data_set) }
+  reasons
 }
 
-fn replaces(later: Paper, earlier: Paper, papers: [Paper]) -> Bool {
-  papers.any(
-    middle => later.replaces.has(middle.id)
-      and (middle.id == earlier.id or replaces(middle, earlier, papers))
-  )
+fn passes(paper: Paper, policy: Policy) -> Bool { objections(paper, policy).is_empty() }
+
+// The fewest replacements that lead from `earlier` to `later`, if any do.
+fn distance(later: Paper, earlier: Paper, papers: [Paper]) -> Int? {
+  if later.replaces.has(earlier.id) { return 1 }
+  replaced = papers.filter(middle => later.replaces.has(middle.id))
+  1 + try replaced.filter_map(middle => distance(middle, earlier, papers)).min()
+}
+
+// The papers that pass the screen and replace this one, each with its distance.
+fn successors(paper: Paper, papers: [Paper], policy: Policy) -> List<(Text, Int)> {
+  papers
+    .filter(later => passes(later, policy))
+    .filter_map(later => (Text(later.id), try distance(later, paper, papers)))
 }
 
 fn is_eligible(paper: Paper, papers: [Paper], policy: Policy) -> Bool {
-  passes(paper, policy)
-    and not papers.any(later => passes(later, policy) and replaces(later, paper, papers))
+  passes(paper, policy) and successors(paper, papers, policy).is_empty()
 }
 
 fn is_better_by(preference: Preference, a: Paper, b: Paper, policy: Policy) -> Bool {
@@ -90,33 +114,41 @@ fn is_preferred(a: Paper, b: Paper, policy: Policy) -> Bool {
   if decider(a, b, policy) is some(p) { is_better_by(p, a, b, policy) } else { a.id < b.id }
 }
 
+// The included papers that are preferred to this one, and can't be averaged with it.
+fn rivals(paper: Paper, papers: [Paper], policy: Policy) -> List<Paper> {
+  papers.filter(
+    other => is_preferred(other, paper, policy)
+      and other.data_sets.any(name => paper.data_sets.has(name))
+      and not (other.correlations.has(paper.id) or paper.correlations.has(other.id))
+      and is_included(other, papers, policy)
+  )
+}
+
 fn is_included(paper: Paper, papers: [Paper], policy: Policy) -> Bool {
-  is_eligible(paper, papers, policy)
-    and not papers.any(
-      other => is_preferred(other, paper, policy)
-        and other.data_sets.any(name => paper.data_sets.has(name))
-        and not (other.correlations.has(paper.id) or paper.correlations.has(other.id))
-        and is_included(other, papers, policy)
-    )
+  is_eligible(paper, papers, policy) and rivals(paper, papers, policy).is_empty()
 }
 
 fn expect_true_verdict(paper: Paper, verdict: Verdict, papers: [Paper], policy: Policy) {
   expect (verdict is :included) == is_included(paper, papers, policy)
   match verdict {
     :included => {}
-    :excluded(:superseded(id)) => expect papers.any(
-      later => later.id == id and passes(later, policy) and replaces(later, paper, papers)
-    )
+    :excluded(:superseded(id)) => {
+      expect passes(paper, policy)
+      candidates = successors(paper, papers, policy)
+      expect candidates.map(each => each.1).min() is some(least) and candidates.has((id, least))
+    }
     :excluded(:overlaps(overlap)) => {
       expect is_eligible(paper, papers, policy)
-      expect papers.any(
+      candidates = rivals(paper, papers, policy)
+      expect candidates.any(
         winner => winner.id == overlap.winner
-          and is_included(winner, papers, policy)
-          and is_preferred(winner, paper, policy)
+          and not candidates.any(other => is_preferred(other, winner, policy))
+          and winner.data_sets.has(overlap.data_set)
+          and paper.data_sets.has(overlap.data_set)
           and decider(winner, paper, policy) == overlap.decided_by
       )
     }
-    :excluded(_) => expect not passes(paper, policy)
+    :excluded(reason) => expect objections(paper, policy).first() == reason
   }
 }
 
@@ -153,16 +185,42 @@ fn model_fit(measurements: [Measurement]) -> (F64, F64, F64) {
   (mean, 1.0 / weight.sqrt(), weighted_product(measurements, residuals, residuals))
 }
 
-fn model_band(measurements: [Measurement]) -> Band {
-  if measurements.size < 2 { return :ungraded }
-  scale = (model_fit(measurements).2 / F64(measurements.size - 1)).sqrt()
-  if scale < 1.005 { :consistent } else if scale < 1.505 { :strained } else { :discrepant }
+fn model_scale(measurements: [Measurement]) -> F64? {
+  if measurements.size < 2 { return none }
+  (100.0 * (model_fit(measurements).2 / F64(measurements.size - 1)).sqrt()).round() / 100.0
 }
 
-test "a review matches the model" (seed: u32) {
-  var rng = random.new(seed)
-  measurements = random_measurements(edit rng)
-  policy = random_policy(edit rng)
+fn model_band(measurements: [Measurement], limits: BandLimits) -> Band {
+  scale = model_scale(measurements) else return :ungraded
+  if scale > limits.strained { return :discrepant }
+  if scale > limits.consistent { :strained } else { :consistent }
+}
+
+fn expect_true_average(average: Average, included: [Measurement], limits: BandLimits) {
+  (mean, uncertainty, chi_squared) = model_fit(included)
+  scale = model_scale(included)
+  expect average.value.is_near(mean, 1e-9)
+  expect average.uncertainty.is_near(uncertainty, 1e-9)
+  expect average.scaled_uncertainty.is_near(uncertainty * max(scale else 1.0, 1.0), 1e-9)
+  expect average.chi_squared.is_near(chi_squared, 1e-9)
+  expect average.degrees_of_freedom == included.size - 1
+  expect average.scale_factor == scale
+  expect average.band == model_band(included, limits)
+
+  var pivotal = List<(Text, Band, F64?)>()
+  for at, measurement in included {
+    others = included[..at] + included[at + 1..]
+    band = model_band(others, limits)
+    if band != average.band {
+      pivotal.push((measurement.paper.id, band, model_scale(others)))
+    }
+  }
+
+  expect average.pivotal.map(p => (p.id, p.band_without, p.scale_factor_without))
+    == pivotal.sorted_by(p => p.0[..])
+}
+
+fn expect_true_review(measurements: [Measurement], policy: Policy) {
   papers = measurements.map(m => m.paper)
   report = review(measurements, policy)
   expect report.entries.size == papers.size
@@ -172,21 +230,20 @@ test "a review matches the model" (seed: u32) {
 
   included = measurements.filter(m => is_included(m.paper, papers, policy))
   expect (report.average is none) == included.is_empty()
-  average = report.average else return
-  (mean, uncertainty, chi_squared) = model_fit(included)
-  expect average.value.is_near(mean, 1e-9)
-  expect average.uncertainty.is_near(uncertainty, 1e-9)
-  expect average.chi_squared.is_near(chi_squared, 1e-9)
-  expect average.degrees_of_freedom == included.size - 1
-  expect average.band == model_band(included)
+  if report.average is some(average) { expect_true_average(average, included, policy.band_limits) }
+}
 
-  var pivotal = List<(Text, Band)>()
-  for at, measurement in included {
-    band = model_band(included[..at] + included[at + 1..])
-    if band != average.band { pivotal.push((measurement.paper.id, band)) }
+// A generated seed reaches a rare case only now and then, so these are tried on every run.
+test "a thousand fixed reviews match the model" {
+  var rng = random.new(2)
+  for _ in 0..1000 {
+    expect_true_review(random_measurements(edit rng), random_policy(edit rng))
   }
+}
 
-  expect average.pivotal.map(p => (p.id, p.band_without)) == pivotal.sorted_by(p => p.0[..])
+test "a review matches the model" (seed: u32) {
+  var rng = random.new(seed)
+  expect_true_review(random_measurements(edit rng), random_policy(edit rng))
 }
 
 test "the order of submission changes no verdict and no number" (seed: u32) {

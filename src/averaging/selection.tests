@@ -24,6 +24,11 @@ test "a displaced paper displaces nothing" {
   expect select(papers, published_only()) == [:included, less_precise_than("a", "x"), :included]
 }
 
+test "of two included papers that it conflicts with, an overlap names the more preferred" {
+  papers = [using("a", 2.0, ["x"]), using("b", 1.0, ["y"]), using("c", 3.0, ["x", "y"])]
+  expect select(papers, published_only()) == [:included, :included, less_precise_than("b", "y")]
+}
+
 test "a correlation from either side, even of 0, lets both papers in" {
   var papers = [using("a", 1.0, ["x"]), using("b", 2.0, ["x"])]
   from = each(0, 1)

@@ -37,6 +37,16 @@ test "a result is also named if the band is worse without it, or can't be graded
   expect pivotal_bands([0.0, 1.0]) == [("0", :ungraded), ("1", :ungraded)]
 }
 
+test "the band without a result is graded by the policy's limits too" {
+  // The scale factor is 4.16 for all three, and 1.41 without the last.
+  three = measured([0.0, 2.0, 8.0])
+  (consistent, strained, band_without) =
+    each((1.5, 3.0, Band.consistent), (0.5, 1.5, Band.strained))
+  expect summarize(three, BandLimits { consistent, strained })?.pivotal
+    == [Pivotal { id: "2", band_without, scale_factor_without: 1.41 }]
+  expect summarize(three, BandLimits { consistent: 0.5, strained: 1.4 })?.pivotal == []
+}
+
 test "no single result decides the band of two distant camps" {
   expect pivotal_bands([0.0, 0.0, 9.0, 9.0]).is_empty()
 }
