@@ -61,3 +61,9 @@ test "a wild or overwhelming reading leaves no trace when it's left out" {
   fit = sample([extreme, (10.0, 3.0), (20.0, 4.0)], 0.5).fit(without: 0)
   expect is_close(fit.chi_squared, 100.0 / 13.0)
 }
+
+test "a correlation is total once it leaves less than a billionth of a variance" {
+  pair = [(1.0, 1.0), (3.0, 1.0)]
+  expect sample(pair, 1.0 - 0.6e-9).fit().value.is_near(2.0, 1e-6)
+  expect sample(pair, 1.0 - 0.4e-9) fails :impossible_correlations(1)
+}

@@ -6,7 +6,7 @@ import ./averaging {
 }
 
 // Everything comes from a few choices, so that ties, overlaps and chains are common.
-fn random_measurements(edit rng: random.Rng) -> List<Measurement> {
+pub fn random_measurements(edit rng: random.Rng) -> List<Measurement> {
   var ids: List<Text> = ["a", "b", "c", "d", "e", "f", "g", "h", "i"]
   rng.shuffle(edit ids)
   ids.truncate(rng.below(10))
@@ -41,7 +41,18 @@ fn random_measurements(edit rng: random.Rng) -> List<Measurement> {
   measurements
 }
 
-fn random_policy(edit rng: random.Rng) -> Policy {
+// Gives the correlated pairs coefficients of any strength, which often contradict one another.
+fn strengthen_correlations(edit measurements: List<Measurement>, edit rng: random.Rng) {
+  for edit measurement in measurements {
+    for _, edit coefficient in measurement.paper.correlations {
+      strength = if rng.chance(0.2) { 1.0 - 0.1.powi(rng.between(1, 4)) } else { rng.float() }
+      coefficient =
+        (if rng.chance(0.02) { 1.0 } else { strength }) * (if rng.chance(0.7) { 1.0 } else { -1.0 })
+    }
+  }
+}
+
+pub fn random_policy(edit rng: random.Rng) -> Policy {
   statuses: List<Status> = [:published, :accepted, :preprint, :conference]
   consistent = rng.between(30, 200)
   strained = consistent + rng.below(3) * rng.below(80)
@@ -176,6 +187,15 @@ fn weighted_product(measurements: [Measurement], a: [F64], b: [F64]) -> F64 {
   total
 }
 
+// The share of the last result's variance that the others don't explain. If the others' own
+// correlations are possible, this is above 0 exactly when they all are.
+fn own_share(measurements: [Measurement]) -> F64 {
+  [.., last] = measurements else panic("there's a last result")
+  others = measurements[..measurements.size - 1]
+  shared_parts = others.map(other => covariance(other.paper, last.paper))
+  1.0 - weighted_product(others, shared_parts, shared_parts) / variance(last.paper)
+}
+
 // Returns the mean, its uncertainty and χ².
 fn model_fit(measurements: [Measurement]) -> (F64, F64, F64) {
   ones = measurements.map(_ => 1.0)
@@ -196,13 +216,18 @@ fn model_band(measurements: [Measurement], limits: BandLimits) -> Band {
   if scale > limits.consistent { :strained } else { :consistent }
 }
 
-fn expect_true_average(average: Average, included: [Measurement], limits: BandLimits) {
+fn expect_true_average(
+  average: Average,
+  included: [Measurement],
+  limits: BandLimits,
+  tolerance: F64,
+) {
   (mean, uncertainty, chi_squared) = model_fit(included)
   scale = model_scale(included)
-  expect average.value.is_near(mean, 1e-9)
-  expect average.uncertainty.is_near(uncertainty, 1e-9)
-  expect average.scaled_uncertainty.is_near(uncertainty * max(scale else 1.0, 1.0), 1e-9)
-  expect average.chi_squared.is_near(chi_squared, 1e-9)
+  expect average.value.is_near(mean, tolerance)
+  expect average.uncertainty.is_near(uncertainty, tolerance)
+  expect average.scaled_uncertainty.is_near(uncertainty * max(scale else 1.0, 1.0), tolerance)
+  expect average.chi_squared.is_near(chi_squared, tolerance)
   expect average.degrees_of_freedom == included.size - 1
   expect average.scale_factor == scale
   expect average.band == model_band(included, limits)
@@ -220,7 +245,7 @@ fn expect_true_average(average: Average, included: [Measurement], limits: BandLi
     == pivotal.sorted_by(p => p.0[..])
 }
 
-fn expect_true_review(measurements: [Measurement], policy: Policy) {
+fn expect_true_review(measurements: [Measurement], policy: Policy, tolerance: F64 = 1e-9) {
   papers = measurements.map(m => m.paper)
   report = review(measurements, policy)
   expect report.entries.size == papers.size
@@ -230,7 +255,9 @@ fn expect_true_review(measurements: [Measurement], policy: Policy) {
 
   included = measurements.filter(m => is_included(m.paper, papers, policy))
   expect (report.average is none) == included.is_empty()
-  if report.average is some(average) { expect_true_average(average, included, policy.band_limits) }
+  if report.average is some(average) {
+    expect_true_average(average, included, policy.band_limits, tolerance)
+  }
 }
 
 // A generated seed reaches a rare case only now and then, so these are tried on every run.
@@ -244,6 +271,43 @@ test "a thousand fixed reviews match the model" {
 test "a review matches the model" (seed: u32) {
   var rng = random.new(seed)
   expect_true_review(random_measurements(edit rng), random_policy(edit rng))
+}
+
+// Returns whether the submission got a report.
+fn try_strong_correlations(edit rng: random.Rng) -> Bool {
+  var measurements = random_measurements(edit rng)
+  strengthen_correlations(edit measurements, edit rng)
+  policy = random_policy(edit rng)
+  papers = measurements.map(m => m.paper)
+  included =
+    measurements.filter(m => is_included(m.paper, papers, policy)).sorted_by(m => m.paper.id[..])
+  var least_share = 1.0
+  for at, measurement in included {
+    least_share = min(least_share, own_share(included[..at + 1]))
+    if least_share < 1e-9 {
+      expect review(measurements, policy) fails :impossible_correlations(id)
+        and id == measurement.paper.id
+      return false
+    }
+  }
+
+  // Round-off grows, in the model too, as the correlations come close to being total.
+  expect_true_review(measurements, policy, tolerance: 1e-10 / (least_share * least_share))
+  true
+}
+
+test "strong correlations are averaged if they're possible, and only refused if not" (seed: u32) {
+  var rng = random.new(seed)
+  _ = try_strong_correlations(edit rng)
+}
+
+test "of a thousand fixed submissions with strong correlations, some go each way" {
+  var rng = random.new(3), refused = 0
+  for _ in 0..1000 {
+    if not try_strong_correlations(edit rng) { refused += 1 }
+  }
+
+  expect 50 <= refused <= 500
 }
 
 test "the order of submission changes no verdict and no number" (seed: u32) {
