@@ -3,21 +3,111 @@ import printf
 import ./papers { Paper }
 import ./policies { Policy, Preference }
 
-// Returns a sort key, in which the lower one wins: the paper's score under each preference, at a
-// fixed width, and then its id to break a tie.
-pub fn standing(paper: Paper, policy: Policy) -> Text {
-  scores = policy.preferences.map(preference => score(paper, policy, preference).sort_key())
-  scores.join("") + paper.id
+pub spec fn is_better_by(preference: Preference, a: Paper, b: Paper, policy: Policy) -> Bool {
+  match preference {
+    :smallest_uncertainty => rounded_uncertainty(a) < rounded_uncertainty(b)
+    :newest => a.year > b.year
+    :best_status => any at, status in policy.accepted_statuses {
+      status == a.status and every i in 0..=at { policy.accepted_statuses[i] != b.status }
+    }
+    :most_data_sets => Set.of(a.data_sets).size > Set.of(b.data_sets).size
+  }
+}
+
+pub spec fn ties_on(preference: Preference, a: Paper, b: Paper, policy: Policy) -> Bool {
+  not is_better_by(preference, a, b, policy) and not is_better_by(preference, b, a, policy)
+}
+
+// `a` is better by the first preference that tells the two apart, which is `decided_by`. If none
+// does, its id comes first.
+pub spec fn wins_by(a: Paper, b: Paper, policy: Policy, decided_by: Preference?) -> Bool {
+  opaque
+  match decided_by {
+    some(decider) => any at, preference in policy.preferences {
+      preference == decider
+        and is_better_by(preference, a, b, policy)
+        and every earlier in 0..at { ties_on(policy.preferences[earlier], a, b, policy) }
+    }
+    none => a.id <= b.id
+      and every preference in policy.preferences { ties_on(preference, a, b, policy) }
+  }
+}
+
+// The policy puts `a` before `b`, or they have the same merits and the same id.
+pub spec fn outranks(a: Paper, b: Paper, policy: Policy) -> Bool {
+  opaque
+  wins_by(a, b, policy, none)
+    or any decider in policy.preferences { wins_by(a, b, policy, decider) }
+}
+
+// Returns the papers' positions.
+pub fn best_first(papers: [Paper], policy: Policy) -> List<Size> {
+  claim every at in result { at < papers.size }
+  claim every at in 0..papers.size { result.has(at) }
+  claim every later in 0..result.size {
+    every earlier in 0..later {
+      result[earlier] != result[later]
+        and outranks(papers[result[earlier]], papers[result[later]], policy)
+    }
+  }
+
+  order = lowest_first(papers.map(paper => standing(paper, policy)))
+  prove every later in 0..order.size {
+    every earlier in 0..later {
+      outranks(papers[order[earlier]], papers[order[later]], policy)
+    }
+  } by {
+    standing_follows_preferences(papers[order[earlier]], papers[order[later]], policy)
+  }
+
+  order
+}
+
+fn lowest_first(standings: [Standing]) -> List<Size> {
+  claim every at in result { at < standings.size }
+  claim every at in 0..standings.size { result.has(at) }
+  claim every later in 0..result.size {
+    every earlier in 0..later {
+      result[earlier] != result[later] and standings[result[earlier]] <= standings[result[later]]
+    }
+  }
+
+  var order = List<Size>.filled_by(standings.size, at => at)
+  spec unsorted = order
+  prove every i in 0..standings.size { unsorted[i] == i }
+  prove is_strict_weak_order(order, (a, b) => standings[a] < standings[b])
+  order.sort_with((a, b) => standings[a] < standings[b])
+  prove is_permutation(order, unsorted)
+  prove every later in 0..order.size {
+    every earlier in 0..later { order[earlier] != order[later] }
+  }
+
+  order
+}
+
+// A sort key, in which the lower one wins: a paper's score under each preference, and then its id
+// to break a tie.
+type Standing = (List<Int>, Text)
+
+fn standing(paper: Paper, policy: Policy) -> Standing {
+  (policy.preferences.map(preference => score(paper, policy, preference)), paper.id)
+}
+
+proof fn standing_follows_preferences(a: Paper, b: Paper, policy: Policy) {
+  claim (standing(a, policy) <= standing(b, policy)) == outranks(a, b, policy)
 }
 
 // Returns the first preference that tells two papers apart, or none if only their ids do.
 pub fn deciding_preference(a: Paper, b: Paper, policy: Policy) -> Preference? {
+  claim outranks(a, b, policy) == wins_by(a, b, policy, result)
+
   policy.preferences.first_where(each => score(a, policy, each) != score(b, policy, each))
 }
 
 fn score(paper: Paper, policy: Policy, preference: Preference) -> Int {
   match preference {
-    :smallest_uncertainty => magnitude_score(paper.total_uncertainty())
+    // The bits of positive floats are in the same order as they.
+    :smallest_uncertainty => Int(rounded_uncertainty(paper).bits())
     :newest => -paper.year
     :best_status => policy.accepted_statuses.find(paper.status) else policy.accepted_statuses.size
     :most_data_sets => -Set.of(paper.data_sets).size
@@ -25,10 +115,17 @@ fn score(paper: Paper, policy: Policy, preference: Preference) -> Int {
 }
 
 // Keeps 12 significant digits, so that round-off from adding an uncertainty's parts doesn't settle
-// a tie that the next preference should. The bits of positive floats are in the same order as they.
-fn magnitude_score(uncertainty: F64) -> Int {
-  if not uncertainty.is_finite() { return Int.max_value() }
-  rounded =
-    printf.format_double(uncertainty, 'e', 11).to_float() else panic("a printed number reads back")
-  Int(rounded.bits())
+// a tie that the next preference should.
+fn rounded_uncertainty(paper: Paper) -> F64 {
+  claim never panics
+  claim result >= 0.0 and result.bits() < 1 << 63
+
+  total = paper.total_uncertainty()
+
+  // Only a total that overflowed isn't written as a finite number.
+  if printf.format_double(total, 'e', 11).to_float() is some(rounded) and rounded.is_finite() {
+    rounded.abs()
+  } else {
+    F64.infinity()
+  }
 }

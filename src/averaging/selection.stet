@@ -2,7 +2,7 @@
 // overlaps.
 import ./papers { Paper }
 import ./policies { Policy }
-import ./ranking { deciding_preference, standing }
+import ./ranking { best_first, deciding_preference, outranks, wins_by }
 import ./replacements { Replacements }
 import ./screening { fails_screen_for, is_acceptable, screen }
 import ./verdicts { Overlap, Verdict }
@@ -20,7 +20,7 @@ pub spec fn displaces(winner: Paper, paper: Paper, policy: Policy, overlap: Over
     and winner.data_sets.has(overlap.data_set)
     and paper.data_sets.has(overlap.data_set)
     and double_counts(paper, winner)
-    and standing(winner, policy) <= standing(paper, policy)
+    and wins_by(winner, paper, policy, overlap.decided_by)
 }
 
 // What a paper's verdict says about it, apart from which other papers are included.
@@ -179,35 +179,9 @@ fn resolve_overlaps(papers: [Paper], policy: Policy, edit verdicts: List<Verdict
   }
 }
 
-// Returns the papers' positions.
-fn best_first(papers: [Paper], policy: Policy) -> List<Size> {
-  claim every at in result { at < papers.size }
-  claim every at in 0..papers.size { result.has(at) }
-  claim every later in 0..result.size {
-    every earlier in 0..later {
-      result[earlier] != result[later]
-        and standing(papers[result[earlier]], policy) <= standing(papers[result[later]], policy)
-    }
-  }
-
-  standings = papers.map(paper => standing(paper, policy))
-  var order = List<Size>.filled_by(papers.size, at => at)
-  spec unsorted = order
-  prove every i in 0..papers.size { unsorted[i] == i }
-  order.sort_by(at => standings[at][..])
-  prove is_permutation(order, unsorted)
-  prove every later in 0..order.size {
-    every earlier in 0..later { order[earlier] != order[later] }
-  }
-
-  order
-}
-
 // Finds the first of the `kept` papers that shares data with `paper`, with no correlation supplied.
 fn find_overlap(papers: [Paper], kept: [Size], paper: Paper, policy: Policy) -> Overlap? {
-  proved require every at in kept {
-    at < papers.size and standing(papers[at], policy) <= standing(paper, policy)
-  }
+  proved require every at in kept { at < papers.size and outranks(papers[at], paper, policy) }
 
   claim match result {
     some(overlap) => any at in kept { displaces(papers[at], paper, policy, overlap) }
