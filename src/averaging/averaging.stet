@@ -7,7 +7,7 @@ import ./agreement
 import ./papers
 import ./policies
 import ./problems
-import ./selection { displaces, double_counts, fits_replacements, fits_screen, select }
+import ./selection { comes_first, displaces, double_counts, fits_replacements, fits_screen, select }
 import ./summaries { summarize }
 import ./validation { validate }
 import ./verdicts
@@ -73,12 +73,18 @@ pub fn review(measurements: [Measurement], policy: Policy) -> Report fails Probl
     }
   }
 
+  // An overlap's reason names the most preferred included result that it conflicts with.
   claim if succeeds {
     every i, loser in measurements {
       if result.entries[i].verdict is :excluded(:overlaps(overlap)) {
         any j, winner in measurements {
           result.entries[j].verdict is :included
             and displaces(winner.paper, loser.paper, policy, overlap)
+            and every k, rival in measurements {
+              if k != j and result.entries[k].verdict is :included {
+                comes_first(winner.paper, rival.paper, loser.paper, policy)
+              }
+            }
         }
       }
     }

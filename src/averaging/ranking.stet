@@ -40,16 +40,20 @@ pub spec fn outranks(a: Paper, b: Paper, policy: Policy) -> Bool {
     or any decider in policy.preferences { wins_by(a, b, policy, decider) }
 }
 
-// Returns the papers' positions.
-pub fn best_first(papers: [Paper], policy: Policy) -> List<Size> {
-  claim every at in result { at < papers.size }
-  claim every at in 0..papers.size { result.has(at) }
-  claim every later in 0..result.size {
+// The papers at these positions are in order of preference, and no position is repeated.
+pub spec fn is_ranked(papers: [Paper], order: [Size], policy: Policy) -> Bool {
+  (every at in order { at < papers.size }) and every later in 0..order.size {
     every earlier in 0..later {
-      result[earlier] != result[later]
-        and outranks(papers[result[earlier]], papers[result[later]], policy)
+      order[earlier] != order[later]
+        and outranks(papers[order[earlier]], papers[order[later]], policy)
     }
   }
+}
+
+// Returns the papers' positions.
+pub fn best_first(papers: [Paper], policy: Policy) -> List<Size> {
+  claim is_ranked(papers, result, policy)
+  claim every at in 0..papers.size { result.has(at) }
 
   order = lowest_first(papers.map(paper => standing(paper, policy)))
   prove every later in 0..order.size {

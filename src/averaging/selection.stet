@@ -2,7 +2,7 @@
 // overlaps.
 import ./papers { Paper }
 import ./policies { Policy }
-import ./ranking { best_first, deciding_preference, outranks, wins_by }
+import ./ranking { best_first, deciding_preference, is_ranked, outranks, wins_by }
 import ./replacements { Replacements }
 import ./screening { fails_screen_for, is_acceptable, screen }
 import ./verdicts { Overlap, Verdict }
@@ -21,6 +21,11 @@ pub spec fn displaces(winner: Paper, paper: Paper, policy: Policy, overlap: Over
     and paper.data_sets.has(overlap.data_set)
     and double_counts(paper, winner)
     and wins_by(winner, paper, policy, overlap.decided_by)
+}
+
+// If `paper` conflicts with `rival` too, then `winner` is the one to name.
+pub spec fn comes_first(winner: Paper, rival: Paper, paper: Paper, policy: Policy) -> Bool {
+  not double_counts(paper, rival) or outranks(winner, rival, policy)
 }
 
 // What a paper's verdict says about it, apart from which other papers are included.
@@ -62,7 +67,11 @@ pub fn select(papers: [Paper], policy: Policy) -> List<Verdict> {
   claim every i, paper in papers {
     if result[i] is :excluded(:overlaps(overlap)) {
       any j, winner in papers {
-        result[j] is :included and displaces(winner, paper, policy, overlap)
+        result[j] is :included
+          and displaces(winner, paper, policy, overlap)
+          and every k, rival in papers {
+            if k != j and result[k] is :included { comes_first(winner, rival, paper, policy) }
+          }
       }
     }
   }
@@ -141,7 +150,11 @@ fn resolve_overlaps(papers: [Paper], policy: Policy, edit verdicts: List<Verdict
   claim every i, paper in papers {
     if verdicts[i] is :excluded(:overlaps(overlap)) {
       any j, winner in papers {
-        verdicts[j] is :included and displaces(winner, paper, policy, overlap)
+        verdicts[j] is :included
+          and displaces(winner, paper, policy, overlap)
+          and every k, rival in papers {
+            if k != j and verdicts[k] is :included { comes_first(winner, rival, paper, policy) }
+          }
       }
     }
   }
@@ -159,6 +172,7 @@ fn resolve_overlaps(papers: [Paper], policy: Policy, edit verdicts: List<Verdict
       if verdicts[i] is :included { kept.has(i) }
     }
 
+    invariant is_ranked(papers, kept, policy)
     invariant every i in kept {
       every j in kept {
         if i != j { not double_counts(papers[i], papers[j]) }
@@ -167,7 +181,11 @@ fn resolve_overlaps(papers: [Paper], policy: Policy, edit verdicts: List<Verdict
 
     invariant every i, paper in papers {
       if verdicts[i] is :excluded(:overlaps(overlap)) {
-        any j in kept { displaces(papers[j], paper, policy, overlap) }
+        any j in kept {
+          displaces(papers[j], paper, policy, overlap) and every k in kept {
+            if k != j { comes_first(papers[j], papers[k], paper, policy) }
+          }
+        }
       }
     }
 
@@ -182,9 +200,14 @@ fn resolve_overlaps(papers: [Paper], policy: Policy, edit verdicts: List<Verdict
 // Finds the first of the `kept` papers that shares data with `paper`, with no correlation supplied.
 fn find_overlap(papers: [Paper], kept: [Size], paper: Paper, policy: Policy) -> Overlap? {
   proved require every at in kept { at < papers.size and outranks(papers[at], paper, policy) }
+  proved require is_ranked(papers, kept, policy)
 
   claim match result {
-    some(overlap) => any at in kept { displaces(papers[at], paper, policy, overlap) }
+    some(overlap) => any j in kept {
+      displaces(papers[j], paper, policy, overlap) and every k in kept {
+        if k != j { comes_first(papers[j], papers[k], paper, policy) }
+      }
+    }
     none => every at in kept { not double_counts(paper, papers[at]) }
   }
 
