@@ -2,18 +2,46 @@
 import graph
 import ./papers { Paper }
 
-pub type Replacements {
-  replacers: Map<Text, List<Text>>,  // for an id, the ids that directly replace it, sorted
+part proofs/replacements
+
+pub spec data Steps { count: Int }
+
+pub spec fn replaces_directly(later: Str, earlier: Str, papers: [Paper]) -> Bool {
+  any paper in papers {
+    paper.id == later and any id in paper.replaces { id == earlier }
+  }
 }
 
-pub fn Replacements.among(papers: [Paper]) -> Replacements {
-  claim every paper in papers {
-    every earlier in paper.replaces { result.direct(earlier).has(paper.id) }
+// A chain of replacements leads from `later` to `earlier`, with this many papers `between` them.
+pub spec fn replaces_through(later: Str, earlier: Str, papers: [Paper], between: Int) -> Bool {
+  decreases between
+
+  if between <= 0 { return replaces_directly(later, earlier, papers) }
+  any middle in papers {
+    replaces_directly(later, middle.id, papers)
+      and replaces_through(middle.id, earlier, papers, between - 1)
+  }
+}
+
+// `later` replaces `earlier`, directly or through any number of others.
+pub spec fn replaces(later: Str, earlier: Str, papers: [Paper]) -> Bool {
+  opaque
+  any steps: Steps { replaces_through(later, earlier, papers, steps.count) }
+}
+
+pub type Replacements {
+  replacers: Map<Text, List<Text>>,  // for an id, the ids that directly replace it, sorted
+  pub readonly papers: ProofOnly<List<Paper>>,
+}
+  claim every paper in @papers {
+    every earlier in paper.replaces { @replacers.get(earlier) is some(ids) and ids.has(paper.id) }
+  }
+  claim every earlier, ids in @replacers {
+    every later in ids { replaces_directly(later, earlier, @papers) }
   }
 
-  claim every id, _ in result.replacers {
-    any paper in papers { paper.replaces.any(earlier => earlier == id) }
-  }
+pub fn Replacements.among(papers: [Paper]) -> Replacements {
+  claim identical(result.papers, papers)
 
   var replacers = Map<Text, List<Text>>()
   for paper in papers {
@@ -21,20 +49,31 @@ pub fn Replacements.among(papers: [Paper]) -> Replacements {
   }
 
   for _, edit ids in replacers { ids.sort() }
-  Replacements { replacers }
+  Replacements { replacers, papers: proof_only(papers) }
 }
 
-pub fn Replacements.direct(self, id: Str) -> List<Text> { @replacers.get(id) else [] }
+fn Replacements.direct(self, id: Str) -> List<Text> {
+  claim every later in result { replaces_directly(later, id, @papers) }
+  claim every paper in @papers {
+    every earlier in paper.replaces {
+      if earlier == id { result.has(paper.id) }
+    }
+  }
+
+  @replacers.get(id) else []
+}
 
 // Returns the nearest acceptable paper that replaces this one. The chain may pass through papers
 // that aren't acceptable, as when a journal article replaces a preprint that replaced this one.
 pub fn Replacements.successor(self, id: Str, acceptable: Set<Text>) -> Text? {
-  claim if result is some(later) { acceptable.has(later) and @direct(id).size > 0 }
-  claim if result is none {
-    every later in @direct(id) { not acceptable.has(later) }
+  claim match result {
+    some(later) => acceptable.has(later) and replaces(later, id, @papers)
+    none => every later in acceptable { not replaces(later, id, @papers) }
   }
 
   nearest_first = graph.reachable(@direct(id), later => @direct(later)).keys()
+  proof each_found_replaces(nearest_first, id, @papers)
+  proof none_is_missed(nearest_first, id, @papers)
   nearest_first.first_where(later => acceptable.has(later))
 }
 

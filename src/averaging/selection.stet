@@ -3,7 +3,7 @@
 import ./papers { Paper }
 import ./policies { Policy }
 import ./ranking { best_first, deciding_preference, is_ranked, outranks, wins_by }
-import ./replacements { Replacements }
+import ./replacements { Replacements, replaces }
 import ./screening { fails_screen_for, is_acceptable, screen }
 import ./verdicts { Overlap, Verdict }
 
@@ -36,7 +36,7 @@ pub spec fn fits_screen(paper: Paper, policy: Policy, verdict: Verdict) -> Bool 
   }
 }
 
-// This leaves out replacement through a chain, which is only tested.
+// A paper that passes the screen is superseded exactly when an acceptable one replaces it.
 pub spec fn fits_replacements(
   paper: Paper,
   papers: [Paper],
@@ -44,10 +44,10 @@ pub spec fn fits_replacements(
   verdict: Verdict,
 ) -> Bool {
   match verdict {
-    :included => every later in papers {
-      if is_acceptable(later, policy) { not later.replaces.has(paper.id) }
+    :included | :excluded(:overlaps(_)) => every later in papers {
+      if is_acceptable(later, policy) { not replaces(later.id, paper.id, papers) }
     }
-    :excluded(:superseded(id)) => (any later in papers { later.replaces.has(paper.id) })
+    :excluded(:superseded(id)) => replaces(id, paper.id, papers)
       and any later in papers { later.id == id and is_acceptable(later, policy) }
     else => true
   }
