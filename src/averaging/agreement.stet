@@ -35,6 +35,8 @@ pub proof fn more_scatter_is_no_better(smaller: F64, larger: F64, limits: BandLi
 
 // Widens the fit's uncertainty to cover the scatter. Close agreement never narrows it.
 pub fn scaled_uncertainty(fit: Fit) -> F64 {
+  claim if fit.uncertainty >= 0.0 { not (result < fit.uncertainty) }
+
   if scale_factor(fit) is some(factor) and factor > 1.0 { return fit.uncertainty * factor }
   fit.uncertainty
 }

@@ -8,7 +8,7 @@ import ./papers
 import ./policies
 import ./problems
 import ./selection { comes_first, displaces, double_counts, fits_replacements, fits_screen, select }
-import ./summaries { summarize }
+import ./summaries { is_summary_of, summarize }
 import ./validation { validate }
 import ./verdicts
 
@@ -40,6 +40,20 @@ pub data Entry { id: Text, verdict: Verdict }
 pub data Report {
   entries: List<Entry>,  // in the order of submission
   average: Average?,     // This is none if nothing was included.
+}
+
+// The measurements that these entries list as included.
+pub spec fn included_in(measurements: [Measurement], entries: [Entry]) -> [Measurement] {
+  claim result.size <= measurements.size
+
+  last = measurements.size - 1
+  if last < 0 { return [] }
+  before = included_in(measurements[..last], entries)
+  if last < entries.size and entries[last].verdict is :included {
+    before + [measurements[last]]
+  } else {
+    before
+  }
 }
 
 pub fn review(measurements: [Measurement], policy: Policy) -> Report fails Problem {
@@ -90,6 +104,18 @@ pub fn review(measurements: [Measurement], policy: Policy) -> Report fails Probl
     }
   }
 
+  // The average and its band come from the included results alone.
+  claim if succeeds {
+    is_summary_of(result.average, included_in(measurements, result.entries), policy.band_limits)
+  }
+
+  claim if succeeds {
+    identical(
+      result.average,
+      summarize(included_in(measurements, result.entries), policy.band_limits),
+    )
+  }
+
   // The verdicts follow from the papers alone.
   claim if succeeds {
     every at, entry in result.entries { entry.verdict == select(submitted, policy)[at] }
@@ -98,18 +124,27 @@ pub fn review(measurements: [Measurement], policy: Policy) -> Report fails Probl
   all_papers = papers_of(measurements)
   validate(all_papers)
   all_verdicts = select(all_papers, policy)
+  entries = List.filled_by(all_papers.size, at => Entry {
+    id: all_papers[at].id,
+    verdict: all_verdicts[at],
+  })
+
+  average = summarize(gather_included(measurements, entries), policy.band_limits)
+  Report { entries, average }
+}
+
+fn gather_included(measurements: [Measurement], entries: [Entry]) -> List<Measurement> {
+  proved require entries.size == measurements.size
+  claim identical(result, included_in(measurements, entries))
+
   var included = List<Measurement>()
   for at, measurement in measurements {
-    if all_verdicts[at] is :included { included.push(measurement) }
+    invariant identical(included, included_in(measurements[..at], entries))
+
+    if entries[at].verdict is :included { included.push(measurement) }
   }
 
-  Report {
-    entries: List.filled_by(measurements.size, at => Entry {
-      id: all_papers[at].id,
-      verdict: all_verdicts[at],
-    }),
-    average: summarize(included, policy.band_limits),
-  }
+  included
 }
 
 fn papers_of(measurements: [Measurement]) -> List<Paper> {
@@ -124,4 +159,31 @@ pub proof fn values_decide_nothing(a: [Measurement], b: [Measurement], policy: P
       first.entries == second.entries
     }
   }
+}
+
+// Nor does the value of an excluded result reach the average, its band or what decides that.
+pub proof fn excluded_values_change_nothing(a: [Measurement], b: [Measurement], policy: Policy) {
+  require a.size == b.size, every at in 0..a.size { identical(a[at].paper, b[at].paper) }
+  claim if select(papers_of(a), policy) returns _ {
+    if review(a, policy) returns first and review(b, policy) returns second {
+      if differ_only_if_excluded(a, b, first.entries) { identical(first.average, second.average) }
+    }
+  }
+
+  values_decide_nothing(a, b, policy)
+  if review(a, policy) returns first { same_are_included(a, b, first.entries) }
+}
+
+spec fn differ_only_if_excluded(a: [Measurement], b: [Measurement], entries: [Entry]) -> Bool {
+  a.size == b.size and a.size <= entries.size and every at in 0..a.size {
+    entries[at].verdict is :excluded(_) or identical(a[at], b[at])
+  }
+}
+
+proof fn same_are_included(a: [Measurement], b: [Measurement], entries: [Entry]) {
+  claim if differ_only_if_excluded(a, b, entries) {
+    identical(included_in(a, entries), included_in(b, entries))
+  }
+
+  if a.size > 0 and b.size > 0 { same_are_included(a[..a.size - 1], b[..b.size - 1], entries) }
 }

@@ -8,11 +8,12 @@ pub type FitError =
   | impossible_correlations(at: Size)  // between this reading and those before it
   | overflow
 
-pub type Sample { readings: List<Reading>, whitener: Whitener } where readings.size > 0
+pub type Sample { pub readonly readings: List<Reading>, whitener: Whitener } where readings.size > 0
 
 // `correlation` is given the positions of two different readings.
 pub fn Sample.new(take readings: List<Reading>, correlation: fn(Size, Size) -> F64) -> Sample {
   require readings.size > 0
+  claim if succeeds { identical(result.readings, old readings) }
 
   var whitener = Whitener.new()
   for at in 0..readings.size {
@@ -30,6 +31,13 @@ pub fn Sample.new(take readings: List<Reading>, correlation: fn(Size, Size) -> F
 // its unit is wrong, the rest would be lost in round-off.
 pub fn Sample.fit(self, without: Size? = none) -> Fit {
   require if without is some(at) { at < @readings.size and @readings.size > 1 }
+  claim if succeeds {
+    result.count == @readings.size - if without is none { 0 } else { 1 }
+  }
+
+  claim if succeeds {
+    result.value.is_finite() and result.uncertainty.is_finite() and result.chi_squared.is_finite()
+  }
 
   // Everything is measured from the most precise reading, in units of its uncertainty. That keeps
   // the digits of values that agree to many places, and keeps tiny units from underflowing.

@@ -28,6 +28,11 @@ pub fn Paper.total_uncertainty(self) -> F64 {
 
 // Either of two papers may supply their correlation.
 pub fn Paper.correlation_with(self, other: Paper) -> Coefficient? {
+  claim match result {
+    some(given) => @correlations.get(other.id) == given or other.correlations.get(@id) == given
+    none => not @correlations.has(other.id) and not other.correlations.has(@id)
+  }
+
   @correlations.get(other.id) else other.correlations.get(@id)
 }
 

@@ -1,6 +1,6 @@
 // Averages the included measurements, and finds those that decide the band.
 import ./agreement { Band, grade, scale_factor, scaled_uncertainty }
-import ./fitting { Reading, Sample }
+import ./fitting { Fit, Reading, Sample }
 import ./papers { Paper }
 import ./policies { BandLimits }
 import ./problems { Problem }
@@ -22,27 +22,74 @@ pub data Average {
 // An included result whose removal would change the band.
 pub data Pivotal { id: Text, band_without: Band, scale_factor_without: F64? }
 
+// The average gives this fit's numbers, and the band that the limits give its scale factor.
+pub spec fn reports_fit(average: Average, fit: Fit, limits: BandLimits) -> Bool {
+  identical(average.value, fit.value)
+    and identical(average.uncertainty, fit.uncertainty)
+    and identical(average.scaled_uncertainty, scaled_uncertainty(fit))
+    and identical(average.chi_squared, fit.chi_squared)
+    and average.degrees_of_freedom == fit.count - 1
+    and identical(average.scale_factor, scale_factor(fit))
+    and average.band == grade(average.scale_factor, limits)
+}
+
+pub spec fn is_summary_of(summary: Average?, included: [Measurement], limits: BandLimits) -> Bool {
+  opaque
+  average = summary else return included.size == 0
+  included.size > 0
+    and sample_of(by_id(included)) returns sample
+    and sample.fit() returns fit
+    and reports_fit(average, fit, limits)
+}
+
 // Returns none if there's nothing to average.
 pub fn summarize(take included: List<Measurement>, limits: BandLimits) -> Average? {
-  if included.is_empty() { return none }
+  claim if succeeds { is_summary_of(result, old included, limits) }
+  claim if succeeds {
+    match result {
+      none => (old included).size == 0
+      some(average) => average.degrees_of_freedom == (old included).size - 1
+        and average.band == grade(average.scale_factor, limits)
+        and (average.band is :ungraded) == ((old included).size == 1)
+        and average.value.is_finite()
+        and average.scaled_uncertainty.is_finite()
+    }
+  }
 
-  // In a fixed order, even the round-off is the same however they were submitted.
-  included.sort_by(measurement => measurement.paper.id[..])
-  average_of(included, limits) catch error {
+  if included.is_empty() { return none }
+  sorted = by_id(included)
+  average_of(sorted, limits) catch error {
     match error {
-      :impossible_correlations(at) => fail Problem.impossible_correlations(included[at].paper.id)
+      :impossible_correlations(at) => fail Problem.impossible_correlations(sorted[at].paper.id)
       :overflow => fail Problem.overflow
     }
   }
 }
 
-fn average_of(included: [Measurement], limits: BandLimits) -> Average {
+// In a fixed order, even the round-off is the same however they were submitted.
+fn by_id(take measurements: List<Measurement>) -> List<Measurement> {
+  claim is_permutation(result, old measurements) and result.size == (old measurements).size
+
+  measurements.sort_by(measurement => measurement.paper.id[..])
+  measurements
+}
+
+fn sample_of(included: [Measurement]) -> Sample {
+  require included.size > 0
+  claim if succeeds {
+    result.readings.size == included.size and every at, reading in result.readings {
+      identical(reading.value, F64(included[at].value))
+        and identical(reading.uncertainty, included[at].paper.total_uncertainty())
+    }
+  }
+
   readings =
     included.map(each => Reading { value: each.value, uncertainty: each.paper.total_uncertainty() })
-  sample = Sample.new(readings, (a, b) => {
-    included[a].paper.correlation_with(included[b].paper) else 0.0
-  })
+  Sample.new(readings, (a, b) => included[a].paper.correlation_with(included[b].paper) else 0.0)
+}
 
+fn average_of(included: [Measurement], limits: BandLimits) -> Average {
+  sample = sample_of(included)
   fit = sample.fit()
   widened = scaled_uncertainty(fit)
   if not widened.is_finite() { fail fitting.FitError.overflow }
