@@ -104,7 +104,8 @@ pub fn review(measurements: [Measurement], policy: Policy) -> Report fails Probl
     }
   }
 
-  // The average and its band come from the included results alone.
+  // The average and its band come from the included results alone, and one of those is named as
+  // deciding the band exactly when the band is different without it.
   claim if succeeds {
     is_summary_of(result.average, included_in(measurements, result.entries), policy.band_limits)
   }

@@ -59,6 +59,19 @@ pub fn Sample.fit(self, without: Size? = none) -> Fit {
   fit
 }
 
+// A reading that's left out has no part in the fit of the others, however far off it is.
+pub proof fn left_out_is_ignored(a: Sample, b: Sample, left_out: Size) {
+  require identical(a.whitener, b.whitener), a.readings.size == b.readings.size
+  require left_out < a.readings.size, a.readings.size > 1
+  require every at in 0..a.readings.size {
+    at == left_out or identical(a.readings[at], b.readings[at])
+  }
+
+  claim if a.fit(without: left_out) returns first and b.fit(without: left_out) returns second {
+    identical(first, second)
+  }
+}
+
 fn Sample.most_precise(self, without: Size?) -> Reading {
   var others = copy @readings
   if without is some(at) { _ = others.remove(at) }

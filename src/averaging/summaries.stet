@@ -23,7 +23,7 @@ pub data Average {
 pub data Pivotal { id: Text, band_without: Band, scale_factor_without: F64? }
 
 // The average gives this fit's numbers, and the band that the limits give its scale factor.
-pub spec fn reports_fit(average: Average, fit: Fit, limits: BandLimits) -> Bool {
+spec fn reports_fit(average: Average, fit: Fit, limits: BandLimits) -> Bool {
   identical(average.value, fit.value)
     and identical(average.uncertainty, fit.uncertainty)
     and identical(average.scaled_uncertainty, scaled_uncertainty(fit))
@@ -33,6 +33,43 @@ pub spec fn reports_fit(average: Average, fit: Fit, limits: BandLimits) -> Bool 
     and average.band == grade(average.scale_factor, limits)
 }
 
+// `pivotal` gives the scale factor and the band of the sample without the reading `at`.
+spec fn is_without(pivotal: Pivotal, sample: Sample, at: Size, limits: BandLimits) -> Bool {
+  at < sample.readings.size
+    and sample.readings.size > 1
+    and sample.fit(without: at) returns rest
+    and identical(pivotal.scale_factor_without, scale_factor(rest))
+    and pivotal.band_without == grade(pivotal.scale_factor_without, limits)
+}
+
+// The sample has this band without the reading `at`.
+spec fn keeps_band(band: Band, sample: Sample, at: Size, limits: BandLimits) -> Bool {
+  if sample.readings.size == 1 { return band is :ungraded }
+  at < sample.readings.size
+    and sample.fit(without: at) returns rest
+    and grade(scale_factor(rest), limits) == band
+}
+
+// A result is named exactly when the band is different without it.
+spec fn names_pivotal(
+  pivotal: [Pivotal],
+  included: [Measurement],
+  sample: Sample,
+  band: Band,
+  limits: BandLimits,
+) -> Bool {
+  (every named in pivotal {
+    named.band_without != band and any at, measurement in included {
+      named.id == measurement.paper.id and is_without(named, sample, at, limits)
+    }
+  })
+    and every at, measurement in included {
+      keeps_band(band, sample, at, limits) or any named in pivotal {
+        named.id == measurement.paper.id and is_without(named, sample, at, limits)
+      }
+    }
+}
+
 pub spec fn is_summary_of(summary: Average?, included: [Measurement], limits: BandLimits) -> Bool {
   opaque
   average = summary else return included.size == 0
@@ -40,6 +77,7 @@ pub spec fn is_summary_of(summary: Average?, included: [Measurement], limits: Ba
     and sample_of(by_id(included)) returns sample
     and sample.fit() returns fit
     and reports_fit(average, fit, limits)
+    and names_pivotal(average.pivotal, by_id(included), sample, average.band, limits)
 }
 
 // Returns none if there's nothing to average.
@@ -112,11 +150,17 @@ fn find_pivotal(
   band: Band,
   limits: BandLimits,
 ) -> List<Pivotal> {
+  proved require sample.readings.size == included.size
+  proved require if included.size == 1 { band is :ungraded }
+  claim if succeeds { names_pivotal(result, included, sample, band, limits) }
+
   // A lone result is ungraded, and so is what's left without it.
   if included.size == 1 { return [] }
 
   var pivotal = List<Pivotal>()
   for at, measurement in included {
+    invariant names_pivotal(pivotal, included[..at], sample, band, limits)
+
     scale_factor_without = scale_factor(sample.fit(without: at))
     band_without = grade(scale_factor_without, limits)
     if band_without != band {
