@@ -9,7 +9,7 @@ import ./policies
 import ./problems
 import ./selection { comes_first, displaces, double_counts, fits_replacements, fits_screen, select }
 import ./summaries { is_summary_of, summarize }
-import ./validation { validate }
+import ./validation { fit_together, is_slip_in, is_sound, validate }
 import ./verdicts
 
 // What a reviewer supplies.
@@ -58,6 +58,13 @@ pub spec fn included_in(measurements: [Measurement], entries: [Entry]) -> [Measu
 
 pub fn review(measurements: [Measurement], policy: Policy) -> Report fails Problem {
   spec submitted = papers_of(measurements)
+
+  // A sound submission gets a report, unless its numbers can't be averaged.
+  claim if succeeds { fit_together(submitted) }
+  claim if fails problem {
+    problem is :impossible_correlations(_) | :overflow
+      or (is_slip_in(problem, submitted) and not is_sound(submitted))
+  }
 
   // Every measurement appears exactly once.
   claim if succeeds {

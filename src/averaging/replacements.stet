@@ -29,6 +29,13 @@ pub spec fn replaces(later: Str, earlier: Str, papers: [Paper]) -> Bool {
   any steps: Steps { replaces_through(later, earlier, papers, steps.count) }
 }
 
+// Each of these directly replaces the next, and the last replaces the first.
+pub spec fn is_circle(ids: [Text], papers: [Paper]) -> Bool {
+  ids.size > 0 and every at, id in ids {
+    replaces_directly(id, ids[if at + 1 < ids.size { at + 1 } else { 0 }], papers)
+  }
+}
+
 pub type Replacements {
   replacers: Map<Text, List<Text>>,  // for an id, the ids that directly replace it, sorted
   pub readonly papers: ProofOnly<List<Paper>>,
@@ -79,13 +86,31 @@ pub fn Replacements.successor(self, id: Str, acceptable: Set<Text>) -> Text? {
 
 // Returns the ids of papers that replace one another in a circle, if there are any.
 pub fn find_cycle(papers: [Paper]) -> List<Text>? {
+  claim if result is some(ids) {
+    is_circle(ids, papers) and any paper in papers { replaces(paper.id, paper.id, papers) }
+  }
+
   var edges = List<(Text, Text)>()
   for paper in papers {
     for earlier in paper.replaces { edges.push((paper.id, earlier)) }
   }
 
-  match graph.dependency_order(papers.map(paper => Text(paper.id)), edges) {
-    :sorted(_) => none
-    :cycle(ids) => ids
+  :cycle(ids) = graph.dependency_order(papers.map(paper => Text(paper.id)), edges) else return none
+
+  // `dependency_order` has no claims, so its answer is checked before anything is refused for it.
+  if not Replacements.among(papers).has_circle(ids) { panic("the cycle that was found is one") }
+  proof circle_returns(ids, 0, papers)
+  proof chain_counts(ids[0], ids[0], papers, Steps { count: ids.size - 1 })
+  ids
+}
+
+fn Replacements.has_circle(self, ids: [Text]) -> Bool {
+  claim if result { is_circle(ids, @papers) }
+
+  for at, id in ids {
+    next = if at + 1 < ids.size { at + 1 } else { 0 }
+    if not @direct(ids[next]).has(id) { return false }
   }
+
+  ids.size > 0
 }

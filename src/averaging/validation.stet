@@ -1,9 +1,11 @@
 // Refuses papers that don't make sense together. Each of these is likely a slip of the reviewer's,
 // and guessing at it could count the same data twice.
 import unicode
-import ./papers { Paper }
+import ./papers { Name, Paper }
 import ./problems { Problem }
-import ./replacements
+import ./replacements { find_cycle, is_circle, replaces }
+
+part proofs/validation
 
 pub spec fn has_distinct_ids(papers: [Paper]) -> Bool {
   every i, a in papers {
@@ -11,21 +13,92 @@ pub spec fn has_distinct_ids(papers: [Paper]) -> Bool {
   }
 }
 
+spec fn is_submitted(id: Str, papers: [Paper]) -> Bool {
+  any paper in papers { paper.id == id }
+}
+
+spec fn disagree(a: Paper, b: Paper) -> Bool {
+  a.correlations.get(b.id) is some(ours)
+    and b.correlations.get(a.id) is some(theirs)
+    and ours != theirs
+}
+
+spec fn has_sound_references(paper: Paper, papers: [Paper]) -> Bool {
+  (every id in paper.replaces { is_submitted(id, papers) })
+    and (every id, _ in paper.correlations { id != paper.id and is_submitted(id, papers) })
+    and every other in papers { not disagree(paper, other) }
+}
+
+spec fn is_data_set(name: Str, papers: [Paper]) -> Bool {
+  any paper in papers {
+    any used in paper.data_sets { used == name }
+  }
+}
+
+spec fn look_alike(a: Str, b: Str) -> Bool { a != b and spelling_key(a) == spelling_key(b) }
+
+spec fn has_one_spelling_each(papers: [Paper]) -> Bool {
+  every a in papers {
+    every b in papers {
+      every ours in a.data_sets {
+        every theirs in b.data_sets { not look_alike(ours, theirs) }
+      }
+    }
+  }
+}
+
+// Apart from any circle of replacements, these papers make sense together.
+pub spec fn fit_together(papers: [Paper]) -> Bool {
+  has_distinct_ids(papers)
+    and (every paper in papers { has_sound_references(paper, papers) })
+    and has_one_spelling_each(papers)
+}
+
+pub spec fn is_sound(papers: [Paper]) -> Bool {
+  fit_together(papers) and every paper in papers { not replaces(paper.id, paper.id, papers) }
+}
+
+// Whether `problem` is a true statement about these papers.
+pub spec fn is_slip_in(problem: Problem, papers: [Paper]) -> Bool {
+  match problem {
+    :duplicate_id(id) => any i, a in papers {
+      any j, b in papers { i != j and a.id == id and b.id == id }
+    }
+    :unknown_id(named_by, id) => not is_submitted(id, papers) and any paper in papers {
+      paper.id == named_by
+        and (paper.correlations.has(id) or any earlier in paper.replaces { earlier == id })
+    }
+    :correlated_with_itself(id) => any paper in papers {
+      paper.id == id and paper.correlations.has(id)
+    }
+    :conflicting_correlations(first, second) => any a in papers {
+      any b in papers { a.id == first and b.id == second and disagree(a, b) }
+    }
+    :replacement_cycle(ids) => is_circle(ids, papers)
+    :two_spellings(a, b) => is_data_set(a, papers) and is_data_set(b, papers) and look_alike(a, b)
+    :impossible_correlations(_) | :overflow => false
+  }
+}
+
 pub fn validate(papers: [Paper]) {
-  claim if succeeds { has_distinct_ids(papers) }
+  claim if succeeds { fit_together(papers) }
+  claim if is_sound(papers) { succeeds }
+  claim if fails problem { is_slip_in(problem, papers) }
 
   positions = positions_by_id(papers)
   for paper in papers { check_references(paper, papers, positions) }
-  if replacements.find_cycle(papers) is some(ids) { fail Problem.replacement_cycle(ids) }
+  if find_cycle(papers) is some(ids) { fail Problem.replacement_cycle(ids) }
   check_spellings(papers)
 }
 
 fn positions_by_id(papers: [Paper]) -> Map<Text, Size> {
-  claim if succeeds { has_distinct_ids(papers) }
+  claim succeeds == has_distinct_ids(papers)
+  claim if succeeds { are_positions_in(result, papers) }
+  claim if fails problem { is_slip_in(problem, papers) }
 
   var positions = Map<Text, Size>()
   for at, paper in papers {
-    invariant every earlier in 0..at { positions.get(papers[earlier].id) == earlier }
+    invariant are_positions_in(positions, papers[..at])
 
     if positions.has(paper.id) { fail Problem.duplicate_id(paper.id) }
     positions[paper.id] = at
@@ -35,6 +108,10 @@ fn positions_by_id(papers: [Paper]) -> Map<Text, Size> {
 }
 
 fn check_references(paper: Paper, papers: [Paper], positions: Map<Text, Size>) {
+  proved require are_positions_in(positions, papers), any each in papers { identical(each, paper) }
+  claim succeeds == has_sound_references(paper, papers)
+  claim if fails problem { is_slip_in(problem, papers) }
+
   for id in paper.replaces {
     if not positions.has(id) { fail Problem.unknown_id(paper.id, id) }
   }
@@ -50,9 +127,19 @@ fn check_references(paper: Paper, papers: [Paper], positions: Map<Text, Size>) {
 
 // Data sets are matched by their exact names, so "Run 2" beside "run-2" would hide an overlap.
 fn check_spellings(papers: [Paper]) {
+  claim succeeds == has_one_spelling_each(papers)
+  claim if fails problem { is_slip_in(problem, papers) }
+
   var spellings = Map<Text, Text>()
-  for paper in papers {
-    for name in paper.data_sets {
+  for done, paper in papers {
+    invariant are_spellings_in(spellings, papers)
+    invariant every earlier in papers[..done] { are_recorded(earlier.data_sets, spellings) }
+
+    for at, name in paper.data_sets {
+      invariant are_spellings_in(spellings, papers)
+      invariant every earlier in papers[..done] { are_recorded(earlier.data_sets, spellings) }
+      invariant are_recorded(paper.data_sets[..at], spellings)
+
       first = spellings.get_or_insert(spelling_key(name), name)
       if first != name { fail Problem.two_spellings(first, name) }
     }

@@ -75,3 +75,12 @@ proof fn chain_is_found(later: Str, found: [Text], id: Str, papers: [Paper], bet
     }
   }
 }
+
+// From any paper of a circle, a chain leads on to its first.
+proof fn circle_returns(ids: [Text], at: Int, papers: [Paper]) {
+  require is_circle(ids, papers), 0 <= at < ids.size
+  claim replaces_through(ids[at], ids[0], papers, ids.size - 1 - at)
+  decreases ids.size - at
+
+  if at + 1 < ids.size { circle_returns(ids, at + 1, papers) }
+}
