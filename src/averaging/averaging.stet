@@ -8,7 +8,7 @@ import ./papers
 import ./policies
 import ./problems
 import ./selection { comes_first, displaces, double_counts, fits_replacements, fits_screen, select }
-import ./summaries { is_summary_of, summarize }
+import ./summaries { is_summary_of, prevents_average, summarize }
 import ./validation { fit_together, is_slip_in, is_sound, validate }
 import ./verdicts
 
@@ -62,8 +62,8 @@ pub fn review(measurements: [Measurement], policy: Policy) -> Report fails Probl
   // A sound submission gets a report, unless its numbers can't be averaged.
   claim if succeeds { fit_together(submitted) }
   claim if fails problem {
-    problem is :impossible_correlations(_) | :overflow
-      or (is_slip_in(problem, submitted) and not is_sound(submitted))
+    (is_slip_in(problem, submitted) and not is_sound(submitted))
+      or prevents_average(problem, included_in(measurements, entries_for(submitted, policy)))
   }
 
   // Every measurement appears exactly once.
@@ -131,14 +131,14 @@ pub fn review(measurements: [Measurement], policy: Policy) -> Report fails Probl
 
   all_papers = papers_of(measurements)
   validate(all_papers)
-  all_verdicts = select(all_papers, policy)
-  entries = List.filled_by(all_papers.size, at => Entry {
-    id: all_papers[at].id,
-    verdict: all_verdicts[at],
-  })
-
+  entries = entries_for(all_papers, policy)
   average = summarize(gather_included(measurements, entries), policy.band_limits)
   Report { entries, average }
+}
+
+fn entries_for(all_papers: [Paper], policy: Policy) -> List<Entry> {
+  all_verdicts = select(all_papers, policy)
+  List.filled_by(all_papers.size, at => Entry { id: all_papers[at].id, verdict: all_verdicts[at] })
 }
 
 fn gather_included(measurements: [Measurement], entries: [Entry]) -> List<Measurement> {

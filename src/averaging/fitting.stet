@@ -14,6 +14,11 @@ pub type Sample { pub readonly readings: List<Reading>, whitener: Whitener } whe
 pub fn Sample.new(take readings: List<Reading>, correlation: fn(Size, Size) -> F64) -> Sample {
   require readings.size > 0
   claim if succeeds { identical(result.readings, old readings) }
+  claim if fails error {
+    error is :impossible_correlations(at)
+      and at < (old readings).size
+      and any earlier in 0..at { correlation(at, earlier) != 0.0 }
+  }
 
   var whitener = Whitener.new()
   for at in 0..readings.size {
@@ -26,37 +31,37 @@ pub fn Sample.new(take readings: List<Reading>, correlation: fn(Size, Size) -> F
 }
 
 // Fits all the readings, or all but the one at `without`.
-//
-// Subtracting that reading's share from the whole χ² would be quicker, but if it's far off, as when
-// its unit is wrong, the rest would be lost in round-off.
 pub fn Sample.fit(self, without: Size? = none) -> Fit {
   require if without is some(at) { at < @readings.size and @readings.size > 1 }
+  claim if @solve(without).is_finite() { succeeds and result.is_finite() } else { fails :overflow }
   claim if succeeds {
     result.count == @readings.size - if without is none { 0 } else { 1 }
   }
 
-  claim if succeeds {
-    result.value.is_finite() and result.uncertainty.is_finite() and result.chi_squared.is_finite()
-  }
+  fit = @solve(without)
+  if not fit.is_finite() { fail FitError.overflow }
+  fit
+}
 
+fn Fit.is_finite(self) -> Bool {
+  @value.is_finite() and @uncertainty.is_finite() and @chi_squared.is_finite()
+}
+
+// Subtracting a reading's share from the whole χ² would be quicker than this, but if it's far off,
+// as when its unit is wrong, the rest would be lost in round-off.
+fn Sample.solve(self, without: Size?) -> Fit {
   // Everything is measured from the most precise reading, in units of its uncertainty. That keeps
   // the digits of values that agree to many places, and keeps tiny units from underflowing.
   origin = @most_precise(without)
   slopes = @whitened(without, reading => origin.uncertainty / reading.uncertainty)
   var pulls = @whitened(without, reading => (reading.value - origin.value) / reading.uncertainty)
   shift = project_out(slopes, edit pulls)
-  fit = Fit {
+  Fit {
     value: origin.value + shift * origin.uncertainty,
     uncertainty: origin.uncertainty / dot(slopes, slopes).sqrt(),
     chi_squared: dot(pulls, pulls),
     count: if without is none { @readings.size } else { @readings.size - 1 },
   }
-
-  if not (fit.value.is_finite() and fit.uncertainty.is_finite() and fit.chi_squared.is_finite()) {
-    fail FitError.overflow
-  }
-
-  fit
 }
 
 // A reading that's left out has no part in the fit of the others, however far off it is.

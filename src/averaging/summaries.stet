@@ -80,9 +80,34 @@ pub spec fn is_summary_of(summary: Average?, included: [Measurement], limits: Ba
     and names_pivotal(average.pivotal, by_id(included), sample, average.band, limits)
 }
 
+spec fn are_correlated(a: Paper, b: Paper) -> Bool {
+  a.correlation_with(b) is some(coefficient) and coefficient != 0.0
+}
+
+// A float can't hold the sample's fit, its scaled uncertainty, or its fit without some reading.
+spec fn overflows(sample: Sample) -> Bool {
+  (if sample.fit() returns fit { not scaled_uncertainty(fit).is_finite() } else { true })
+    or (sample.readings.size > 1
+      and any at in 0..sample.readings.size { sample.fit(without: at) fails })
+}
+
+// Whether `problem` has grounds in these measurements' numbers.
+pub spec fn prevents_average(problem: Problem, included: [Measurement]) -> Bool {
+  opaque
+  match problem {
+    :impossible_correlations(id) => any a in included {
+      a.paper.id == id and any b in included { are_correlated(a.paper, b.paper) }
+    }
+    :overflow =>
+      included.size > 0 and sample_of(by_id(included)) returns sample and overflows(sample)
+    else => false
+  }
+}
+
 // Returns none if there's nothing to average.
 pub fn summarize(take included: List<Measurement>, limits: BandLimits) -> Average? {
   claim if succeeds { is_summary_of(result, old included, limits) }
+  claim if fails problem { prevents_average(problem, old included) }
   claim if succeeds {
     match result {
       none => (old included).size == 0
@@ -121,6 +146,12 @@ fn sample_of(included: [Measurement]) -> Sample {
     }
   }
 
+  claim if fails error {
+    error is :impossible_correlations(at)
+      and at < included.size
+      and any other in included { are_correlated(included[at].paper, other.paper) }
+  }
+
   readings =
     included.map(each => Reading { value: each.value, uncertainty: each.paper.total_uncertainty() })
   Sample.new(readings, (a, b) => included[a].paper.correlation_with(included[b].paper) else 0.0)
@@ -153,6 +184,7 @@ fn find_pivotal(
   proved require sample.readings.size == included.size
   proved require if included.size == 1 { band is :ungraded }
   claim if succeeds { names_pivotal(result, included, sample, band, limits) }
+  claim if fails error { error is :overflow and overflows(sample) }
 
   // A lone result is ungraded, and so is what's left without it.
   if included.size == 1 { return [] }

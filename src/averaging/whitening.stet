@@ -9,6 +9,8 @@ const least_own_variance = 1e-9
 pub type Whitener { rows: List<Row> = [] }
 
 type Row { terms: List<Term>, diagonal: F64 }
+  claim @diagonal > 0.0 and every term in @terms { term.factor.is_finite() }
+
 type Term { column: Size, factor: F64 }
 
 pub fn Whitener.new() -> Whitener { Whitener {} }
@@ -16,8 +18,18 @@ pub fn Whitener.new() -> Whitener { Whitener {} }
 // Adds an error, given its correlation with each earlier one. Returns false, and adds nothing, if
 // the correlations contradict one another or leave it no variance of its own.
 pub fn Whitener.add(edit self, take correlations: List<F64>) -> Bool {
+  claim if every correlation in old correlations { correlation == 0.0 } { result }
+
   var terms = List<Term>(), own_variance = 1.0
-  for column, factor in @whiten(correlations) {
+  factors = @whiten(correlations)
+  for column, factor in factors {
+    invariant not (own_variance > 1.0)
+    invariant if own_variance >= 0.0 {
+      every term in terms { term.factor.is_finite() }
+    }
+
+    invariant if every earlier in factors[..column] { earlier == 0.0 } { own_variance == 1.0 }
+
     if factor != 0.0 { terms.push(Term { column, factor }) }
     own_variance -= factor * factor
   }
@@ -30,10 +42,22 @@ pub fn Whitener.add(edit self, take correlations: List<F64>) -> Bool {
 // The dot product of two whitened vectors is their product through the inverse of the correlations.
 pub fn Whitener.whiten(self, take vector: List<F64>) -> List<F64> {
   require vector.size == @rows.size
+  claim if every x in old vector { x == 0.0 } {
+    every x in result { x == 0.0 }
+  }
 
   for at, row in @rows {
+    invariant if every x in old vector { x == 0.0 } {
+      every x in vector { x == 0.0 }
+    }
+
     var rest = vector[at]
-    for term in row.terms { rest -= term.factor * vector[term.column] }
+    for term in row.terms {
+      invariant if every x in vector { x == 0.0 } { rest == 0.0 }
+
+      rest -= term.factor * vector[term.column]
+    }
+
     vector[at] = rest / row.diagonal
   }
 
