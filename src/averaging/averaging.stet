@@ -156,6 +156,9 @@ fn gather_included(measurements: [Measurement], entries: [Entry]) -> List<Measur
 }
 
 fn papers_of(measurements: [Measurement]) -> List<Paper> {
+  claim result.size == measurements.size
+  claim every at, paper in result { identical(paper, measurements[at].paper) }
+
   measurements.map(measurement => measurement.paper)
 }
 

@@ -78,7 +78,13 @@ pub fn Replacements.successor(self, id: Str, acceptable: Set<Text>) -> Text? {
     none => every later in acceptable { not replaces(later, id, @papers) }
   }
 
-  nearest_first = graph.reachable(@direct(id), later => @direct(later)).keys()
+  found = graph.reachable(@direct(id), later => @direct(later))
+  nearest_first = found.keys()
+  prove every later in found { nearest_first.has(later) }
+  prove every earlier in nearest_first {
+    every later in @direct(earlier) { nearest_first.has(later) }
+  }
+
   proof each_found_replaces(nearest_first, id, @papers)
   proof none_is_missed(nearest_first, id, @papers)
   nearest_first.first_where(later => acceptable.has(later))
