@@ -33,7 +33,7 @@ SPEC.md leaves these open. Each says what the program does today.
 - A data set doesn't contain another. A paper that uses several periods has to list each of them.
 - A correlation of 0 counts as supplied. A correlation doesn't save a superseded result.
 - Correlations are only tested for contradiction among the included results. They count as total
-  when they leave a result less than a billionth of its variance to itself.
+  when those with earlier ids leave a result less than a billionth of its variance to itself.
 - A strong correlation can put the average outside the range of the values, as least squares does.
 - A discrepant set still gets its average. Whether to quote it is the reviewer's choice.
 - Of two included results, both are named as deciding the band, since one alone is ungraded.

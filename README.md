@@ -88,27 +88,35 @@ fn main() {
 ```
 
 ## What's proved, and what's tested
-**Proved,** of every report that `review` returns:
-- Every measurement appears exactly once, as included or as excluded with a reason.
-- No two included results name the same data set, unless their correlation is supplied.
-- Changing the values changes no verdict, so nothing is excluded for disagreeing.
-- An included result passes the screen, and no paper that passes it directly replaces it.
-- A reason from the screen is true. A superseded result is one that some paper replaces. One that
-  loses an overlap does share that data set, with no correlation, with the included result named,
-  which ranks no lower.
+**Proved** of `review`, whenever it returns a report or refuses. That it never panics isn't proved.
 
-It's also proved of the grading function that it follows the limits, and never gives a larger scale
-factor a better band.
+| What's proved | Where the proof stops |
+|-|-|
+| Every measurement appears exactly once, as included or as excluded with a reason. | |
+| No two included results name the same data set, unless their correlation is supplied. | It goes by the names that were given. |
+| Changing the values changes no verdict, so nothing is excluded for disagreeing. | Extreme values can get the whole submission refused. |
+| An included result passes the screen, and a reason from the screen is true. | Which of several true reasons is given |
+| A result that passes the screen is superseded exactly when one that passes it too replaces it, directly or through others. The reason names such a paper. | That the paper named is the nearest |
+| One that loses an overlap does share that data set, with no correlation, with the included result named. That's the most preferred included result that it conflicts with. It's better by the preference named, and ties on those before it. If none is named, they all tie and its id comes first. | Adding up an uncertainty's parts, and rounding the total to 12 digits |
+| There's an average exactly when something is included. It gives the fit of the included values and uncertainties, each once, and an excluded value can't change it. | The fit's arithmetic, and that each correlation reaches it |
+| The band is what the policy's limits give the scale factor, and is ungraded just for one result. A larger factor never gets a better band. | Working out the scale factor and the scaled uncertainty |
+| A result is named as deciding the band exactly when the fit without it gets another band, by the policy's limits. Its own value and uncertainty have no part in that fit. | That this fit equals a fresh one of the others |
+| A submission that gets a report has no repeated or unknown id, no correlation of a paper with itself or given two ways, and no two spellings of a data set. One that's refused for any of those really has it. | Which names count as two spellings |
+| A submission that has none of those, and no circle of replacements, gets a report unless its numbers can't be averaged. Then either a number of the fit isn't finite, or the result that's blamed is included and is correlated with one that is. | That ordinary numbers don't overflow, and which correlations are possible |
 
 **Only tested:**
-- Against a slow model, on random submissions: that the ranking follows the preferences, replacement
-  through chains, which replacement and which preference a reason names, the average, its
-  uncertainty, χ², the band, and which results would change the band.
-- On random submissions, that their order changes nothing.
-- By examples: which submissions are refused, the scaled uncertainty, reading JSON and printing.
+- Against a slow model, on random submissions with random band limits and with correlations of any
+  strength: which reason and which replacement is named, the ranking by uncertainty, the average, its
+  uncertainties, χ², the scale factor with and without each result, and which correlations are
+  possible.
+- On random submissions: that their order changes nothing, and that one with slips is refused exactly
+  when it's unsound. Nothing proves that every circle of replacements is found.
+- By examples: which spellings look alike, overflow, reading JSON, and each sentence of the text
+  report and of a refusal. Nothing is proved of the command.
 
-**Checked at run time:** the ranges of the inputs, that the correlations are possible, and that the
-results are finite.
+**Checked at run time:** the ranges of the inputs, that the correlations are possible, that the
+results are finite, and that a circle of replacements really is one, before a submission is refused
+for it.
 
 3,000 independent results, or 300 that are all correlated, take under a second. Time grows with the
 square of the first number, and the cube of the second.

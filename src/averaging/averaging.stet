@@ -117,6 +117,7 @@ pub fn review(measurements: [Measurement], policy: Policy) -> Report fails Probl
     is_summary_of(result.average, included_in(measurements, result.entries), policy.band_limits)
   }
 
+  // Nothing else goes into it, which `excluded_values_change_nothing` relies on.
   claim if succeeds {
     identical(
       result.average,
