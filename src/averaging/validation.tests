@@ -42,3 +42,10 @@ test "a minus sign or an invisible character doesn't hide a shared data set" {
   pasted = Paper { ..paper("b"), data_sets: ["Run{between}2"] }
   expect validate([first, pasted]) fails :two_spellings("Run 2", _)
 }
+
+test "nor does a control character, a raised minus sign or a ligature" {
+  (typed, pasted) =
+    each(("Run 2", "Run\u{2} 2"), ("e-p 1998", "e\u{207B}p 1998"), ("fill 7", "\u{FB01}ll 7"))
+  first = Paper { ..paper("a"), data_sets: [typed] }
+  expect validate([first, Paper { ..paper("b"), data_sets: [pasted] }]) fails :two_spellings(_, _)
+}
