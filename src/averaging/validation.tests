@@ -46,6 +46,53 @@ test "a minus sign or an invisible character doesn't hide a shared data set" {
 test "nor does a control character, a raised minus sign or a ligature" {
   (typed, pasted) =
     each(("Run 2", "Run\u{2} 2"), ("e-p 1998", "e\u{207B}p 1998"), ("fill 7", "\u{FB01}ll 7"))
+  expect_two_spellings(typed, pasted)
+}
+
+fn expect_two_spellings(typed: Str, pasted: Str) {
   first = Paper { ..paper("a"), data_sets: [typed] }
   expect validate([first, Paper { ..paper("b"), data_sets: [pasted] }]) fails :two_spellings(_, _)
+}
+
+fn chars_with(property: Str) -> List<Char> {
+  ranges = unicode.property_ranges(property) else panic("Unicode has this property")
+  var chars = List<Char>()
+  for range in ranges.chunks(2) {
+    for code in range[0]..=range[1] {
+      chars.push(Char.of(u32(code)) else panic("it's a character"))
+    }
+  }
+
+  chars
+}
+
+test "no space, dash, underscore or invisible character in Unicode hides an overlap, anywhere" {
+  property = each("White_Space", "Dash", "Pc", "Default_Ignorable_Code_Point", "Cc", "Cf")
+  (before, after) = each(("", "Run2"), ("Run", "2"), ("Run2", ""), ("Fre", "\u{301}jus"))
+  for char in chars_with(property) {
+    expect_two_spellings("{before}{after}", "{before}{char}{after}")
+  }
+}
+
+test "no other case or typographic form of a character hides an overlap" {
+  for char in chars_with("Changes_When_NFKC_Casefolded") {
+    pasted = "run {char}"
+    typed = unicode.lower(unicode.nfkc(pasted))
+    if typed != pasted { expect_two_spellings(typed, pasted) }
+  }
+}
+
+test "names that differ by a letter, an accent, a digit or another sign are different data sets" {
+  names: List<Name> = [
+    "e+p",
+    "e\u{207B}p",
+    "e±p",
+    "Frejus",
+    "Fréjus",
+    "2.76 TeV",
+    "27.6 TeV",
+    "ψ(2S)",
+    "Υ(2S)",
+  ]
+  validate([Paper { ..paper("a"), data_sets: names }])
 }
