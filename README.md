@@ -53,7 +53,8 @@ It has a `policy`, a list of `measurements`, and optionally a `unit` to print.
 
 A submission is refused whole for an unknown field, a repeated or unknown id, a circle of
 replacements, correlations that are contradictory or total, numbers that overflow, or data sets that
-differ only in case, spaces, dashes, minus signs, underscores or invisible characters.
+differ only in case, spaces, dashes, minus signs, underscores, invisible characters or typographic
+forms, such as ligatures and superscripts.
 
 ## How it decides
 1. **Screen.** A paper needs an accepted status and assumptions, an uncertainty and a data set.

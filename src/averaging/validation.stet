@@ -146,19 +146,20 @@ fn check_spellings(papers: [Paper]) {
   }
 }
 
+// Text that's pasted from a paper brings ligatures and raised characters, which NFKD makes plain.
 fn spelling_key(name: Str) -> Text {
-  var key = ""
-  for char in unicode.name_key(name).chars {
-    if not is_separator(char) { key.push_char(char) }
+  var kept = ""
+  for char in unicode.nfkd(name).chars {
+    if not is_separator(char) { kept.push_char(char) }
   }
 
-  key
+  unicode.name_key(kept)
 }
 
-// Text that's pasted from a paper brings the minus sign, and characters that can't be seen.
+// A space, a dash, an underscore or a character that can't be seen.
 fn is_separator(char: Char) -> Bool {
   char.is_space()
-    or char is '_' | '\u{2212}'
-    or unicode.category(char) is :dash_punctuation
+    or char is '\u{2212}' | '\u{2053}'  // the minus sign and the swung dash
+    or unicode.category(char) is :dash_punctuation | :connector_punctuation | :control | :format
     or unicode.is_default_ignorable(char)
 }
