@@ -66,3 +66,23 @@ test "an uncertainty that a float can't hold is refused" {
   pair[each(0, 1)].paper.uncertainties = [largest, largest]
   expect average(pair) fails :overflow
 }
+
+fn reading(id: Str, value: Value, uncertainty: papers.Uncertainty) -> Measurement {
+  Measurement { paper: Paper { ..paper(id), uncertainties: [uncertainty] }, value }
+}
+
+// The scale factor of each pair is exactly 1.005.
+test "the band is the same in GeV as in MeV" {
+  in_gev = [reading("a", 80.0, 0.012), reading("b", 80.0201, 0.016)]
+  in_mev = [reading("a", 80000.0, 12.0), reading("b", 80020.1, 16.0)]
+  expect average(in_gev).band == average(in_mev).band
+}
+
+test "a result is named when the factor without it is halfway to the next band" {
+  pair = [reading("a", 0.0, 120.0), reading("b", 201.0, 160.0)]
+  var third = reading("0", 0.0, 100.0)
+  third.paper.correlations["b"] = 0.2
+  whole = average([third, pair[0], pair[1]])
+  expect whole.band == :consistent and average(pair).band == :strained
+  expect whole.pivotal.any(named => named.id == "0")
+}
