@@ -86,3 +86,26 @@ test "a result is named when the factor without it is halfway to the next band" 
   expect whole.band == :consistent and average(pair).band == :strained
   expect whole.pivotal.any(named => named.id == "0")
 }
+
+fn in_unit(id: Str, value: Int, uncertainty: Int, power: Int) -> Measurement {
+  reading(id, F64.from_decimal(value, power), F64.from_decimal(uncertainty, power))
+}
+
+type Tenths = Int where -9 <= it <= 9
+
+// The pair's difference has an uncertainty of 5,000, so whole numbers give its exact scale factor.
+test "a factor rounds as the exact one does, in any unit, and with a third result left out" (
+  offset: u32,
+  power: i8,
+  tenths: Tenths,
+) {
+  var outlier = in_unit(each("0", "c"), Int(offset) + 1_000_000, 2000, power)
+  outlier.paper.correlations["b"] = F64.from_decimal(tenths, -1)
+  for thousandths in 900..=1100 {
+    a = in_unit("a", offset, 3000, power)
+    b = in_unit("b", offset + 5 * thousandths, 4000, power)
+    exact = F64.from_decimal((thousandths + 5) / 10, -2)
+    expect average([a, b]).scale_factor == exact
+    expect average([a, b, outlier]).pivotal is [named] and named.scale_factor_without == exact
+  }
+}
