@@ -35,6 +35,8 @@ SPEC.md leaves these open. Each says what the program does today.
 - Correlations are only tested for contradiction among the included results. They count as total
   when those with earlier ids leave a result less than a billionth of its variance to itself.
 - A strong correlation can put the average outside the range of the values, as least squares does.
+- A scale factor that's halfway between two hundredths, to within a millionth, rounds up. The rounded
+  factor is what's graded, so a limit of 0.999 acts as 0.99.
 - A discrepant set still gets its average. Whether to quote it is the reviewer's choice.
 - Of two included results, both are named as deciding the band, since one alone is ungraded.
 - The text report shows at least two digits of an uncertainty, and the value to the same place. With

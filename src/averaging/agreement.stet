@@ -5,6 +5,10 @@ import ./policies { BandLimits }
 // Fewer than two results can't agree or disagree, so they're ungraded.
 pub type Band = ungraded | consistent | strained | discrepant
 
+// Values with a few digits can give a factor that's exactly halfway between two hundredths, which
+// round-off then leaves on either side. So one that falls short by less than this rounds up too.
+const halfway_margin = 1e-6
+
 // Returns √(χ² / (N − 1)), or none for a single reading. It's rounded to the two places that are
 // reported, so that the band matches the printed number, and so that round-off can't push a factor
 // that's exactly at a limit over it.
@@ -12,7 +16,7 @@ pub fn scale_factor(fit: Fit) -> F64? {
   claim (result is none) == (fit.count < 2)
 
   if fit.count < 2 { return none }
-  (fit.chi_squared / F64(fit.count - 1)).sqrt().round_to(2)
+  ((fit.chi_squared / F64(fit.count - 1)).sqrt() + halfway_margin).round_to(2)
 }
 
 pub fn grade(scale: F64?, limits: BandLimits) -> Band {

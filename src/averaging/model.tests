@@ -207,7 +207,8 @@ fn model_fit(measurements: [Measurement]) -> (F64, F64, F64) {
 
 fn model_scale(measurements: [Measurement]) -> F64? {
   if measurements.size < 2 { return none }
-  (100.0 * (model_fit(measurements).2 / F64(measurements.size - 1)).sqrt()).round() / 100.0
+  hundredths = 100.0 * (model_fit(measurements).2 / F64(measurements.size - 1)).sqrt()
+  (if hundredths % 1.0 < 0.4999 { hundredths.floor() } else { hundredths.ceil() }) / 100.0
 }
 
 fn model_band(measurements: [Measurement], limits: BandLimits) -> Band {
