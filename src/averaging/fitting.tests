@@ -67,3 +67,10 @@ test "a correlation is total once it leaves less than a billionth of a variance"
   expect sample(pair, 1.0 - 0.6e-9).fit().value.is_near(2.0, 1e-6)
   expect sample(pair, 1.0 - 0.4e-9) fails :impossible_correlations(1)
 }
+
+// The third error is exactly a multiple of the difference between the first two.
+test "round-off doesn't let total correlations through" {
+  correlations = [[1.0, 0.0], [0.9999999838, 1.0], [0.00009, -0.00009]]
+  readings = List.filled(3, Reading { value: 0.0, uncertainty: 1.0 })
+  expect Sample.new(readings, (a, b) => correlations[a][b]) fails :impossible_correlations(2)
+}
