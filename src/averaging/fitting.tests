@@ -1,3 +1,5 @@
+import random
+
 // Makes a sample of (value, uncertainty) pairs, with the same correlation between every two.
 fn sample(pairs: [(F64, F64)], correlation: F64 = 0.0) -> Sample {
   readings = pairs.map(((value, uncertainty)) => Reading { value, uncertainty })
@@ -73,4 +75,36 @@ test "round-off doesn't let total correlations through" {
   correlations = [[1.0, 0.0], [0.9999999838, 1.0], [0.00009, -0.00009]]
   readings = List.filled(3, Reading { value: 0.0, uncertainty: 1.0 })
   expect Sample.new(readings, (a, b) => correlations[a][b]) fails :impossible_correlations(2)
+}
+
+// Draws errors that are mixed from fewer sources than there are errors, so their correlations are
+// total. Each is a unit vector, and many are nearly alike.
+fn dependent_errors(edit rng: random.Rng) -> List<List<F64>> {
+  strengths = List.filled_by(rng.between(2, 5), _ => 0.1.pow(5.0 * rng.float()))
+  List.filled_by(strengths.size + 1, _ => {
+    parts = strengths.map(strength => strength * rng.normal())
+    length = parts.sum(part => part * part).sqrt()
+    parts.map(part => part / length)
+  })
+}
+
+// Whether the errors are accepted, once each is given this share of its variance to itself.
+fn are_accepted(errors: [List<F64>], own_share: F64) -> Bool {
+  readings = errors.map(_ => Reading { value: 0.0, uncertainty: 1.0 })
+  _ = Sample.new(readings, (a, b) => (1.0 - own_share) * dot(errors[a], errors[b])) catch _ {
+    return false
+  }
+
+  true
+}
+
+test "correlations are refused if they're total or contradictory, whichever reading comes first" {
+  var rng = random.new(1)
+  for _ in 0..1000 {
+    errors = dependent_errors(edit rng)
+    expect not are_accepted(errors, -1e-15) and not are_accepted(errors, 0.0)
+    expect are_accepted(errors, 2e-9)
+    borderline = 0.1.pow(9.0 + 4.0 * rng.float())
+    expect are_accepted(errors, borderline) == are_accepted(errors.reversed(), borderline)
+  }
 }
