@@ -33,7 +33,8 @@ SPEC.md leaves these open. Each says what the program does today.
 - A data set doesn't contain another. A paper that uses several periods has to list each of them.
 - A correlation of 0 counts as supplied. A correlation doesn't save a superseded result.
 - Correlations are only tested for contradiction among the included results. They count as total
-  when those with earlier ids leave a result less than a billionth of its variance to itself.
+  when the others leave any result less than a billionth of its variance to itself. The one blamed
+  is the first, by id, at which that happens among it and those before it.
 - A strong correlation can put the average outside the range of the values, as least squares does.
 - A scale factor that's halfway between two hundredths, to within a millionth, rounds up. The rounded
   factor is what's graded, so a limit of 0.999 acts as 0.99.

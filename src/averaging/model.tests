@@ -196,6 +196,16 @@ fn own_share(measurements: [Measurement]) -> F64 {
   1.0 - weighted_product(others, shared_parts, shared_parts) / variance(last.paper)
 }
 
+// Whether the others leave any of these results less than a billionth of its variance.
+fn has_total_correlations(measurements: [Measurement]) -> Bool {
+  for at, measurement in measurements {
+    others = measurements[..at] + measurements[at + 1..]
+    if own_share(others + [measurement]) < 1e-9 { return true }
+  }
+
+  false
+}
+
 // Returns the mean, its uncertainty and χ².
 fn model_fit(measurements: [Measurement]) -> (F64, F64, F64) {
   ones = measurements.map(_ => 1.0)
@@ -285,7 +295,7 @@ fn try_strong_correlations(edit rng: random.Rng) -> Bool {
   var least_share = 1.0
   for at, measurement in included {
     least_share = min(least_share, own_share(included[..at + 1]))
-    if least_share < 1e-9 {
+    if least_share < 1e-9 or has_total_correlations(included[..at + 1]) {
       expect review(measurements, policy) fails :impossible_correlations(id)
         and id == measurement.paper.id
       return false
