@@ -109,3 +109,13 @@ test "a factor rounds as the exact one does, in any unit, and with a third resul
     expect average([a, b, outlier]).pivotal is [named] and named.scale_factor_without == exact
   }
 }
+
+test "an uncertainty that overflows is refused among three results too" {
+  var three = measured([0.0, 3.0, 1.0])
+  three[2].paper.uncertainties = [1.7e308, 1.7e308]
+  expect average(three) fails :overflow
+}
+
+test "an average whose uncertainty is too small for a float is refused" {
+  expect average(List.filled_by(5, at => reading("{at}", 1.0, 5e-324))) fails :overflow
+}
