@@ -119,6 +119,12 @@ pub fn summarize(take included: List<Measurement>, limits: BandLimits) -> Averag
     }
   }
 
+  // No result is averaged as if it said nothing, and no average is passed off as exact.
+  claim if succeeds and result is some(average) {
+    average.uncertainty > 0.0
+      and every each in old included { each.paper.total_uncertainty().is_finite() }
+  }
+
   if included.is_empty() { return none }
   sorted = by_id(included)
   average_of(sorted, limits) catch error {
