@@ -100,10 +100,11 @@ fn main() {
 | A result that passes the screen is superseded exactly when one that passes it too replaces it, directly or through others. The reason names such a paper. | That the paper named is the nearest |
 | One that loses an overlap does share that data set, with no correlation, with the included result named. That's the most preferred included result that it conflicts with. It's better by the preference named, and ties on those before it. If none is named, they all tie and its id comes first. | Adding up an uncertainty's parts, and rounding the total to 12 digits |
 | There's an average exactly when something is included. It gives the fit of the included values and uncertainties, each once, and an excluded value can't change it. | The fit's arithmetic, and that each correlation reaches it |
+| The average's uncertainty is never 0, and no included result's is infinite. | |
 | The band is what the policy's limits give the scale factor, and is ungraded just for one result. A larger factor never gets a better band. | Working out the scale factor and the scaled uncertainty |
 | A result is named as deciding the band exactly when the fit without it gets another band, by the policy's limits. Its own value and uncertainty have no part in that fit. | That this fit equals a fresh one of the others |
 | A submission that gets a report has no repeated or unknown id, no correlation of a paper with itself, no two different correlations for one pair, and no two spellings of a data set. One that's refused for any of those really has it. | Which names count as two spellings |
-| A submission that has none of those, and no circle of replacements, gets a report unless its numbers can't be averaged. Then either a number of the average, or of the fit without one result, isn't finite, or the result that's blamed is included and is correlated with one that is. | That ordinary numbers don't overflow, and which correlations are possible |
+| A submission that has none of those, and no circle of replacements, gets a report unless its numbers can't be averaged. Then either a float can't hold an included result's uncertainty, or a number of the average or of the fit without one result, or else the result that's blamed is included and is correlated with one that is. | That ordinary numbers don't overflow, and which correlations are possible |
 
 **Only tested:**
 - Against a slow model, on random submissions with random band limits and with correlations of any

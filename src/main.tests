@@ -50,7 +50,7 @@ table Slip          | from: Str        | to: Str        | message: Str {
   total_correlation | "0.4 }"          | "1 }"          | "'Birch muons' with other included results"
   accepts_retracted | `"accepted"]`    | `"retracted"]` | "can't include retracted"
   unknown_id        | `["Alder 2012"]` | `["Alder"]`    | "refers to 'Alder', which wasn't submitted"
-  overflow          | "80.433"         | "1e200"        | "too large or too far apart"
+  overflow          | "80.433"         | "1e200"        | "too large, too small or too far apart"
 }
 
 test "a slip is refused, and no report is printed" with scenarios {

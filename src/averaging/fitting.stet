@@ -33,18 +33,28 @@ pub fn Sample.new(take readings: List<Reading>, correlation: fn(Size, Size) -> F
 // Fits all the readings, or all but the one at `without`.
 pub fn Sample.fit(self, without: Size? = none) -> Fit {
   require if without is some(at) { at < @readings.size and @readings.size > 1 }
-  claim if @solve(without).is_finite() { succeeds and result.is_finite() } else { fails :overflow }
+  claim if @is_in_range(@solve(without)) {
+    succeeds and @is_in_range(result)
+  } else {
+    fails :overflow
+  }
+
   claim if succeeds {
     result.count == @readings.size - if without is none { 0 } else { 1 }
   }
 
   fit = @solve(without)
-  if not fit.is_finite() { fail FitError.overflow }
+  if not @is_in_range(fit) { fail FitError.overflow }
   fit
 }
 
-fn Fit.is_finite(self) -> Bool {
-  @value.is_finite() and @uncertainty.is_finite() and @chi_squared.is_finite()
+// Whether floats could hold these readings' uncertainties, and the numbers of their fit.
+fn Sample.is_in_range(self, fit: Fit) -> Bool {
+  @readings.all(reading => reading.uncertainty.is_finite())
+    and fit.value.is_finite()
+    and fit.uncertainty.is_finite()
+    and fit.uncertainty > 0.0
+    and fit.chi_squared.is_finite()
 }
 
 // Subtracting a reading's share from the whole χ² would be quicker than this, but if it's far off,

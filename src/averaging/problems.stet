@@ -22,7 +22,7 @@ Problem is Shown {
       :two_spellings(a, b) => "the data sets '{a}' and '{b}' look like two spellings of one name"
       :impossible_correlations(id) =>
         "the correlations of '{id}' with other included results are contradictory or total"
-      :overflow => "the numbers are too large or too far apart to average"
+      :overflow => "the numbers are too large, too small or too far apart to average"
     }
   }
 }

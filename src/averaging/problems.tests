@@ -7,7 +7,7 @@ test message {
   :conflicting_correlations("a", "b") => "'a' and 'b' give different correlations with each other"
   :replacement_cycle(["a", "b"])      => "replacements form a circle through 'a', 'b'"
   :two_spellings("x", "X")            => "the data sets 'x' and 'X' look like two spellings of one name"
-  :overflow                           => "the numbers are too large or too far apart to average"
+  :overflow                           => "the numbers are too large, too small or too far apart to average"
 }
 
 expect message(:impossible_correlations("a"))

@@ -84,7 +84,8 @@ spec fn are_correlated(a: Paper, b: Paper) -> Bool {
   a.correlation_with(b) is some(coefficient) and coefficient != 0.0
 }
 
-// A float can't hold the sample's fit, its scaled uncertainty, or its fit without some reading.
+// A float can't hold a reading's uncertainty, the sample's fit, its scaled uncertainty, or its fit
+// without some reading.
 spec fn overflows(sample: Sample) -> Bool {
   (if sample.fit() returns fit { not scaled_uncertainty(fit).is_finite() } else { true })
     or (sample.readings.size > 1
@@ -119,7 +120,7 @@ pub fn summarize(take included: List<Measurement>, limits: BandLimits) -> Averag
     }
   }
 
-  // No result is averaged as if it said nothing, and no average is passed off as exact.
+  // No uncertainty that overflowed is averaged, and no average is passed off as exact.
   claim if succeeds and result is some(average) {
     average.uncertainty > 0.0
       and every each in old included { each.paper.total_uncertainty().is_finite() }
@@ -164,6 +165,16 @@ fn sample_of(included: [Measurement]) -> Sample {
 }
 
 fn average_of(included: [Measurement], limits: BandLimits) -> Average {
+  claim if fails :overflow { sample_of(included) returns sample and overflows(sample) }
+  claim if succeeds {
+    sample_of(included) returns sample
+      and sample.fit() returns fit
+      and reports_fit(result, fit, limits)
+      and result.scaled_uncertainty.is_finite()
+      and names_pivotal(result.pivotal, included, sample, result.band, limits)
+      and every each in included { each.paper.total_uncertainty().is_finite() }
+  }
+
   sample = sample_of(included)
   fit = sample.fit()
   widened = scaled_uncertainty(fit)
