@@ -15,6 +15,11 @@ test "a value just under a power of ten is shown to the same place too" {
   expect quantity_text(-9.7e16, 1.2e17, "") == "-1.0e+17 ± 1.2e+17"
 }
 
+test "a null result is shown to its uncertainty's place" {
+  expect quantity_text(0.0, 1.1e-26, "e cm") == "0e-27 ± 1.1e-26 e cm"
+  expect quantity_text(1.4e-42, 1.1e-26, "e cm") == "0e-27 ± 1.1e-26 e cm"
+}
+
 test "what's shown reads back, in any unit" (digits: i32, error_digits: u8, power: i8) {
   scale = 10.0.powi(power)
   value = F64(digits) * scale
