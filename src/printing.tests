@@ -33,6 +33,28 @@ test "what's shown reads back, in any unit" (digits: i32, error_digits: u8, powe
   expect shown_error.to_float() is some(shown) and shown.is_near(uncertainty, 0.051 * uncertainty)
 }
 
+// The power of ten that a written number's last digit is worth.
+fn place_of_last_digit(written: Str) -> Int {
+  (digits, power) = written.cut('e')
+  (power?.to_int() else 0) - (digits.cut('.').1?.size else 0)
+}
+
+test "a value ends at the same place as its uncertainty, however much smaller it is" (
+  digits: i16,
+  error_digits: u8,
+  power: i8,
+) {
+  value = F64.from_decimal(digits, Int(power) - each(0..8))
+  uncertainty = F64.from_decimal(Int(error_digits) + 1, power)
+  (shown_value, some(shown_error)) = quantity_text(value, uncertainty, "").cut_text(" ± ") else {
+    panic("there's a number on each side of the ±")
+  }
+
+  place = place_of_last_digit(shown_error)
+  expect place_of_last_digit(shown_value) == place
+  expect shown_value.to_float() is some(shown) and shown.is_near(value, 0.501 * 10.0.powi(place))
+}
+
 test "any finite numbers can be shown" (value: F64, uncertainty: F64) {
   if value.is_finite() and uncertainty.is_finite() {
     expect quantity_text(value, uncertainty.abs(), "").contains(" ± ")
