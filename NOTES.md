@@ -41,4 +41,4 @@ SPEC.md leaves these open. Each says what the program does today.
 - A discrepant set still gets its average. Whether to quote it is the reviewer's choice.
 - Of two included results, both are named as deciding the band, since one alone is ungraded.
 - The text report shows at least two digits of an uncertainty, and the value to the same place. With
-  an exponent, a value has at least one digit, and no more than a float holds.
+  an exponent, a value has no more digits than a float holds, and a null result is `0e-27 ± 1.1e-26`.

@@ -99,12 +99,19 @@ fn quantity_text(value: F64, uncertainty: F64, unit: Str) -> Text {
 fn scientific_text(number: F64, last_place: Int) -> Text {
   // A float has no more than 16 digits after its first.
   first_place = exponent(printf.format_double(number, 'e', 16))
-  places = (first_place - last_place).clamp(0, 16)
+  if number == 0.0 or first_place < last_place { return one_digit_text(number, last_place) }
+  places = min(first_place - last_place, 16)
   written = printf.format_double(number, 'e', places)
 
   // Rounding up to a power of ten, as from 9.999 to 10.00, makes room for one more digit.
-  if exponent(written) == first_place or first_place < last_place { return written }
+  if exponent(written) == first_place { return written }
   written.replace("e", if places == 0 { ".0e" } else { "0e" })
+}
+
+// Rounds a number that's smaller than 10 to the power `place`, to that or to 0.
+fn one_digit_text(number: F64, place: Int) -> Text {
+  digit = if number.abs() > F64.from_decimal(5, place - 1) { number.sign() } else { 0.0 }
+  "{digit}e{if place < 0 { "-" } else { "+" }}{place.abs().zero_pad(2)}"
 }
 
 fn exponent(written: Str) -> Int {

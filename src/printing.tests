@@ -18,6 +18,7 @@ test "a value just under a power of ten is shown to the same place too" {
 test "a null result is shown to its uncertainty's place" {
   expect quantity_text(0.0, 1.1e-26, "e cm") == "0e-27 ± 1.1e-26 e cm"
   expect quantity_text(1.4e-42, 1.1e-26, "e cm") == "0e-27 ± 1.1e-26 e cm"
+  expect quantity_text(-7e6, 1.1e8, "") == "-1e+07 ± 1.1e+08"
 }
 
 test "what's shown reads back, in any unit" (digits: i32, error_digits: u8, power: i8) {
