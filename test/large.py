@@ -56,3 +56,17 @@ assert review("in a chain of replacements", chain)[0] == [f"m{n - 1}"]
 ladder = [measurement(i, uncertainties=[1 + i], data_sets=[f"run {i}", f"run {i + 1}"])
           for i in range(n)]
 assert review("each overlapping the next", ladder)[0] == [f"m{i}" for i in range(0, n, 2)]
+
+
+def cpu_seconds(name, measurements, included_count):
+    before = os.times().children_user
+    assert len(review(name, measurements)[0]) == included_count
+    return os.times().children_user - before
+
+
+# Names that are spread over several papers should cost about what they do in one.
+runs = [f"run {100_000 + i}" for i in range(100_000 * SCALE)]
+allowed = 10 * cpu_seconds("with every run", [measurement(0, data_sets=runs)], 1) + 0.5
+
+halves = [measurement(i, data_sets=runs[i::2]) for i in range(2)]
+assert cpu_seconds("with half of the runs each", halves, 2) <= allowed
