@@ -67,6 +67,13 @@ def cpu_seconds(name, measurements, included_count):
 # Names that are spread over several papers should cost about what they do in one.
 runs = [f"run {100_000 + i}" for i in range(100_000 * SCALE)]
 allowed = 10 * cpu_seconds("with every run", [measurement(0, data_sets=runs)], 1) + 0.5
+for n in [2, 10, 100]:
+    apart = [measurement(i, data_sets=runs[i::n]) for i in range(n)]
+    assert cpu_seconds("dividing the runs", apart, n) <= allowed
 
-halves = [measurement(i, data_sets=runs[i::2]) for i in range(2)]
-assert cpu_seconds("with half of the runs each", halves, 2) <= allowed
+    sharing = [{**each, "data_sets": each["data_sets"] + ["shared"]} for each in apart]
+    assert cpu_seconds("sharing their last run", sharing, 1) <= allowed
+
+    for i, each in enumerate(sharing):
+        each["correlations"] = {f"m{j}": 0.1 for j in range(i)}
+    assert cpu_seconds("sharing it, with correlations", sharing, n) <= allowed
