@@ -1,6 +1,6 @@
 // Chooses the papers that enter the average: the screen comes first, then replacements, and then
 // overlaps.
-import ./papers { Paper }
+import ./papers { Name, Paper }
 import ./policies { Policy }
 import ./ranking { best_first, deciding_preference, is_ranked, outranks, wins_by }
 import ./replacements { Replacements, replaces }
@@ -160,6 +160,7 @@ fn resolve_overlaps(papers: [Paper], policy: Policy, edit verdicts: List<Verdict
   }
 
   order = best_first(papers, policy)
+  names_used = papers.map(paper => Set.of(paper.data_sets))
   var kept = List<Size>()
   for place, at in order {
     invariant verdicts.size == papers.size
@@ -190,7 +191,7 @@ fn resolve_overlaps(papers: [Paper], policy: Policy, edit verdicts: List<Verdict
     }
 
     if verdicts[at] is not :included { continue }
-    match find_overlap(papers, kept, papers[at], policy) {
+    match find_overlap(papers, names_used, kept, papers[at], policy) {
       some(overlap) => verdicts[at] = :excluded(:overlaps(overlap))
       none => kept.push(at)
     }
@@ -198,7 +199,19 @@ fn resolve_overlaps(papers: [Paper], policy: Policy, edit verdicts: List<Verdict
 }
 
 // Finds the first of the `kept` papers that shares data with `paper`, with no correlation supplied.
-fn find_overlap(papers: [Paper], kept: [Size], paper: Paper, policy: Policy) -> Overlap? {
+// `names_used` has each paper's data sets as a Set, since one may list thousands of runs.
+fn find_overlap(
+  papers: [Paper],
+  names_used: [Set<Name>],
+  kept: [Size],
+  paper: Paper,
+  policy: Policy,
+) -> Overlap? {
+  proved require names_used.size == papers.size
+  proved require every at, names in names_used {
+    every name: Name { names.has(name) == papers[at].data_sets.has(name) }
+  }
+
   proved require every at in kept { at < papers.size and outranks(papers[at], paper, policy) }
   proved require is_ranked(papers, kept, policy)
 
@@ -213,7 +226,7 @@ fn find_overlap(papers: [Paper], kept: [Size], paper: Paper, policy: Policy) -> 
 
   for at in kept {
     winner = papers[at]
-    data_set = paper.data_sets.first_where(name => winner.data_sets.has(name)) else continue
+    data_set = paper.data_sets.first_where(name => names_used[at].has(name)) else continue
     if paper.correlation_with(winner) is none {
       decided_by = deciding_preference(winner, paper, policy)
       return Overlap { winner: winner.id, data_set, decided_by }
