@@ -30,6 +30,7 @@ papers are made up.
 
 `--json` prints the report as JSON, with every digit. The exit code is 0 for a report, whatever its
 band, 1 for a refused submission, 2 for a wrong option or an unreadable file, and 3 for lost output.
+A closed pipe ends it quietly with 141.
 
 ## A submission
 It has a `policy`, a list of `measurements`, and optionally a `unit` to print.
@@ -100,11 +101,11 @@ fn main() {
 | A result that passes the screen is superseded exactly when one that passes it too replaces it, directly or through others. The reason names such a paper. | That the paper named is the nearest |
 | One that loses an overlap does share that data set, with no correlation, with the included result named. That's the most preferred included result that it conflicts with. It's better by the preference named, and ties on those before it. If none is named, they all tie and its id comes first. | Adding up an uncertainty's parts, and rounding the total to 12 digits |
 | There's an average exactly when something is included. It gives the fit of the included values and uncertainties, each once, and an excluded value can't change it. | The fit's arithmetic, and that each correlation reaches it |
-| The average's uncertainty is never 0, and no included result's is infinite. | |
+| The average's uncertainty is never 0, and no included result's is infinite. | That's checked on every call, and the submission is refused if not. |
 | The band is what the policy's limits give the scale factor, and is ungraded just for one result. A larger factor never gets a better band. | Working out the scale factor and the scaled uncertainty |
 | A result is named as deciding the band exactly when the fit without it gets another band, by the policy's limits. Its own value and uncertainty have no part in that fit. | That this fit equals a fresh one of the others |
 | A submission that gets a report has no repeated or unknown id, no correlation of a paper with itself, no two different correlations for one pair, and no two spellings of a data set. One that's refused for any of those really has it. | Which names count as two spellings |
-| A submission that has none of those, and no circle of replacements, gets a report unless its numbers can't be averaged. Then either a float can't hold an included result's uncertainty, or a number of the average or of the fit without one result, or else the result that's blamed is included and is correlated with one that is. | That ordinary numbers don't overflow, and which correlations are possible |
+| A submission that has none of those, and no circle of replacements, gets a report unless its numbers can't be averaged. Then either a float can't hold an included result's uncertainty, or a number of the average or of the fit without one result, or else the result that's blamed is included and is correlated with one that is. | That ordinary numbers don't overflow, and which correlations are possible. The proof would allow refusing any that isn't 0. |
 
 **Only tested:**
 - Against a slow model, on random submissions with random band limits and with correlations of any
@@ -113,12 +114,16 @@ fn main() {
   possible.
 - On random submissions: that their order changes nothing, and that one with slips is refused exactly
   when it's unsound. Nothing proves that every circle of replacements is found.
-- By examples: which spellings look alike, overflow, reading JSON, and each sentence of the text
-  report and of a refusal. Nothing is proved of the command.
+- Against known answers: that the unit doesn't change how a scale factor is rounded, and that total
+  correlations are refused, whatever the ids.
+- Over Unicode's spaces, dashes, invisible characters and typographic forms: which spellings look alike.
+- By examples: overflow, reading JSON, and each sentence of the text report and of a refusal.
+  Nothing is proved of the command.
 
 **Checked at run time:** the ranges of the inputs, that the correlations are possible, that the
 results are finite, and that a circle of replacements really is one, before a submission is refused
 for it.
 
 3,000 independent results, or 300 that are all correlated, take under a second. Time grows with the
-square of the first number, and the cube of the second.
+square of the first number, and the cube of the second. Results that are each correlated with just
+one common result can cost as much as if all were: 1,000 of those take about 2 s.

@@ -29,5 +29,8 @@ expect_text err 'is needed'
 expect_exit 2 "$PROGRAM" missing
 expect_text err 'no such file or folder'
 
+expect_exit 3 sh -c '"$PROGRAM" "$1" >&-' sh "$examples/boson.json"
+expect_text err 'the output is incomplete'
+
 expect_exit 0 "$PROGRAM" --help
 expect_text out usage
