@@ -5,15 +5,23 @@ SPEC.md leaves these open. Each says what the program does today.
 
 1. **What measures agreement?** The scale factor, √(χ² / (N − 1)), as in the Particle Data Group's
    reviews. Unlike theirs, it counts every included result, so many imprecise results can dilute a
-   disagreement between two precise ones.
+   disagreement between two precise ones: 0 ± 1 and 7 ± 1 are `consistent` beside 24 of 3 ± 100.
 2. **Does removing a result let others back in?** No. To see whether a result decides the band, it's
-   dropped from the average, and what it had displaced or superseded stays out.
+   dropped from the average, and what it had displaced or superseded stays out. So three of 0 ± 1, one
+   of which displaced 9 ± 2, are `consistent` with nothing named, though a submission without that
+   one is `discrepant`. The alternative is to review the whole submission again without each result.
 3. **Does a replacement that can't be used still supersede?** Not if it fails the screen, so a
    preprint doesn't knock out a published result under a policy that refuses preprints. One that
-   passes the screen does, even if it then loses an overlap.
+   passes the screen does, even if it then loses an overlap, which can leave the older one's data unused.
 4. **Do preferences rank single results or whole sets?** Single results. A preferred result can
    displace two others that would be more precise together.
 5. **Are asymmetric uncertainties needed?** They aren't supported. The reviewer makes them symmetric.
+6. **Should a total correlation refuse the whole submission?** It does, as when a combination is
+   submitted beside its inputs, with their exact correlations. One of them could be excluded instead.
+7. **How alike may two data sets' names be?** "Run 1-2" beside "Run 12" is refused, and so is "K- beam"
+   beside "K beam", until one is renamed. But "Run.2" or "Run II" beside "Run 2" counts as other data,
+   and so does a look-alike letter from another alphabet. A placeholder such as "-" or "n/a" counts as
+   naming a data set. A list of the known data sets in the policy would settle all of these.
 
 ## Rules that must always hold
 1. No two included results share a data set, unless their correlation is supplied.
