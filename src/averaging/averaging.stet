@@ -43,7 +43,7 @@ pub data Report {
 }
 
 // The measurements that these entries list as included.
-pub spec fn included_in(measurements: [Measurement], entries: [Entry]) -> [Measurement] {
+pub spec fn included_in(measurements: [Measurement], entries: [Entry]) -> [read Measurement] {
   claim result.size <= measurements.size
 
   last = measurements.size - 1
@@ -142,11 +142,11 @@ fn entries_for(all_papers: [Paper], policy: Policy) -> List<Entry> {
   List.filled_by(all_papers.size, at => Entry { id: all_papers[at].id, verdict: all_verdicts[at] })
 }
 
-fn gather_included(measurements: [Measurement], entries: [Entry]) -> List<Measurement> {
+fn gather_included(measurements: [Measurement], entries: [Entry]) -> List<read Measurement> {
   proved require entries.size == measurements.size
   claim identical(result, included_in(measurements, entries))
 
-  var included = List<Measurement>()
+  var included = List<read Measurement>()
   for at, measurement in measurements {
     invariant identical(included, included_in(measurements[..at], entries))
 

@@ -1,7 +1,12 @@
 // The weighted average of correlated readings, by generalized least squares.
 import ./whitening { Whitener }
 
-pub data Reading { value: F64, uncertainty: F64 }
+pub data Reading {
+  value: F64,
+  uncertainty: F64,
+  is_independent: Bool = false,  // It's known to be correlated with no other.
+}
+
 pub data Fit { value: F64, uncertainty: F64, chi_squared: F64, count: Size }
 
 pub type FitError =
@@ -22,7 +27,9 @@ pub fn Sample.new(take readings: List<Reading>, correlation: fn(Size, Size) -> F
 
   var whitener = Whitener.new()
   for at in 0..readings.size {
-    if not whitener.add(List.filled_by(at, earlier => correlation(at, earlier))) {
+    if readings[at].is_independent {
+      whitener.add_independent()
+    } else if not whitener.add(List.filled_by(at, earlier => correlation(at, earlier))) {
       fail FitError.impossible_correlations(at)
     }
   }

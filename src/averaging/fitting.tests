@@ -30,6 +30,16 @@ test "two correlated readings follow the textbook formula" {
   expect is_close(fit.chi_squared, 9.0 / variance_of_difference)
 }
 
+test "saying that a reading is independent changes no digit" {
+  var readings =
+    List.filled_by(4, at => Reading { value: F64(at * at), uncertainty: F64(at) + 0.3 })
+  lone = each(0..4)
+  plain = Sample.new(readings, (a, b) => if a == lone or b == lone { 0.0 } else { 0.7 })
+  readings[lone].is_independent = true
+  quick = Sample.new(readings, (a, b) => if a == lone or b == lone { 0.0 } else { 0.7 })
+  expect quick.fit() == plain.fit()
+}
+
 test "values that agree to twelve digits keep their differences" {
   fit = sample([(1e12, 3.0), (1e12 + 10.0, 4.0)]).fit()
   expect is_close(fit.chi_squared, 4.0)

@@ -53,7 +53,7 @@ spec fn keeps_band(band: Band, sample: Sample, at: Size, limits: BandLimits) -> 
 // A result is named exactly when the band is different without it.
 spec fn names_pivotal(
   pivotal: [Pivotal],
-  included: [Measurement],
+  included: [read Measurement],
   sample: Sample,
   band: Band,
   limits: BandLimits,
@@ -70,7 +70,11 @@ spec fn names_pivotal(
     }
 }
 
-pub spec fn is_summary_of(summary: Average?, included: [Measurement], limits: BandLimits) -> Bool {
+pub spec fn is_summary_of(
+  summary: Average?,
+  included: [read Measurement],
+  limits: BandLimits,
+) -> Bool {
   opaque
   average = summary else return included.size == 0
   included.size > 0
@@ -93,7 +97,7 @@ spec fn overflows(sample: Sample) -> Bool {
 }
 
 // Whether `problem` has grounds in these measurements' numbers.
-pub spec fn prevents_average(problem: Problem, included: [Measurement]) -> Bool {
+pub spec fn prevents_average(problem: Problem, included: [read Measurement]) -> Bool {
   opaque
   match problem {
     :impossible_correlations(id) => any a in included {
@@ -106,7 +110,7 @@ pub spec fn prevents_average(problem: Problem, included: [Measurement]) -> Bool 
 }
 
 // Returns none if there's nothing to average.
-pub fn summarize(take included: List<Measurement>, limits: BandLimits) -> Average? {
+pub fn summarize(take included: List<read Measurement>, limits: BandLimits) -> Average? {
   claim if succeeds { is_summary_of(result, old included, limits) }
   claim if fails problem { prevents_average(problem, old included) }
   claim if succeeds {
@@ -137,14 +141,14 @@ pub fn summarize(take included: List<Measurement>, limits: BandLimits) -> Averag
 }
 
 // In a fixed order, even the round-off is the same however they were submitted.
-fn by_id(take measurements: List<Measurement>) -> List<Measurement> {
+fn by_id(take measurements: List<read Measurement>) -> List<read Measurement> {
   claim is_permutation(result, old measurements) and result.size == (old measurements).size
 
   measurements.sort_by(measurement => measurement.paper.id[..])
   measurements
 }
 
-fn sample_of(included: [Measurement]) -> Sample {
+fn sample_of(included: [read Measurement]) -> Sample {
   require included.size > 0
   claim if succeeds {
     result.readings.size == included.size and every at, reading in result.readings {
@@ -159,12 +163,32 @@ fn sample_of(included: [Measurement]) -> Sample {
       and any other in included { are_correlated(included[at].paper, other.paper) }
   }
 
-  readings =
-    included.map(each => Reading { value: each.value, uncertainty: each.paper.total_uncertainty() })
+  correlated = correlated_ids(included)
+  readings = included.map(each => Reading {
+    value: each.value,
+    uncertainty: each.paper.total_uncertainty(),
+    is_independent: not correlated.has(each.paper.id),
+  })
+
   Sample.new(readings, (a, b) => included[a].paper.correlation_with(included[b].paper) else 0.0)
 }
 
-fn average_of(included: [Measurement], limits: BandLimits) -> Average {
+// The ids on either side of each correlation that isn't 0.
+fn correlated_ids(included: [read Measurement]) -> Set<Text> {
+  var ids = Set<Text>()
+  for each in included {
+    for other, coefficient in each.paper.correlations {
+      if coefficient != 0.0 {
+        ids.add(each.paper.id)
+        ids.add(other)
+      }
+    }
+  }
+
+  ids
+}
+
+fn average_of(included: [read Measurement], limits: BandLimits) -> Average {
   claim if fails :overflow { sample_of(included) returns sample and overflows(sample) }
   claim if succeeds {
     sample_of(included) returns sample
@@ -193,7 +217,7 @@ fn average_of(included: [Measurement], limits: BandLimits) -> Average {
 }
 
 fn find_pivotal(
-  included: [Measurement],
+  included: [read Measurement],
   sample: Sample,
   band: Band,
   limits: BandLimits,

@@ -6,7 +6,7 @@ fn measured(values: [Value]) -> List<Measurement> {
 }
 
 fn average(measurements: [Measurement]) -> Average {
-  summarize(measurements, BandLimits {}) else panic("there are measurements")
+  summarize(measurements.map(each => each), BandLimits {}) else panic("there are measurements")
 }
 
 fn pivotal_bands(values: [Value]) -> List<(Text, Band)> {
@@ -39,7 +39,8 @@ test "a result is also named if the band is worse without it, or can't be graded
 
 test "the band without a result is graded by the policy's limits too" {
   // The scale factor is 4.16 for all three, and 1.41 without the last.
-  three = measured([0.0, 2.0, 8.0])
+  measurements = measured([0.0, 2.0, 8.0])
+  three: List<read Measurement> = measurements.map(each => each)
   (consistent, strained, band_without) =
     each((1.5, 3.0, Band.consistent), (0.5, 1.5, Band.strained))
   expect summarize(three, BandLimits { consistent, strained })?.pivotal

@@ -57,6 +57,12 @@ pub fn Whitener.add(edit self, take correlations: List<F64>) -> Bool {
   true
 }
 
+// Does what `add` would for an error whose correlations are all 0, without going through them.
+pub fn Whitener.add_independent(edit self) {
+  @rows.push(Row { terms: [], diagonal: 1.0 })
+  @inflations.push(1.0)
+}
+
 // Returns the weights of the sum of these errors that best predicts a new one, given its whitened
 // correlations with them. It solves by the transposed matrix, as `whiten` does by the matrix.
 fn Whitener.regression_weights(self, take vector: List<F64>) -> List<F64> {
