@@ -26,7 +26,7 @@ papers are made up.
       Dogwood 2024: the policy doesn't accept the status 'preprint'
 
     Removing one would change the band (1)
-      Alder 2022: consistent without it (scale factor 0.36)
+      Alder 2022: consistent without it (scale factor 0.64); lets in Alder 2012
 
 `--json` prints the report as JSON, with every digit. The exit code is 0 for a report, whatever its
 band, 1 for a refused submission, 2 for a wrong option or an unreadable file, and 3 for lost output.

@@ -14,4 +14,4 @@ Excluded (3)
   Dogwood 2024: the policy doesn't accept the status 'preprint'
 
 Removing one would change the band (1)
-  Alder 2022: consistent without it (scale factor 0.36)
+  Alder 2022: consistent without it (scale factor 0.64); lets in Alder 2012

@@ -1,5 +1,5 @@
 // Writes a report for a person to read.
-import averaging { Average, Overlap, Preference, Reason, Report }
+import averaging { Average, Overlap, Pivotal, Preference, Reason, Report }
 import printf
 
 pub fn report_text(report: Report, unit: Str) -> Text {
@@ -18,7 +18,7 @@ pub fn report_text(report: Report, unit: Str) -> Text {
 
   lines += section("Included", included) + section("Excluded", excluded)
   if report.average is some(average) {
-    lines += section("Removing one would change the band", pivotal_lines(average))
+    lines += section("Removing one would change the band", average.pivotal.map(pivotal_text))
   }
 
   // Names come from the input, and mustn't be able to forge a line of the report.
@@ -45,12 +45,12 @@ fn average_lines(average: Average, unit: Str) -> List<Text> {
   lines
 }
 
-fn pivotal_lines(average: Average) -> List<Text> {
-  average.pivotal.map(pivotal => {
-    line = "{pivotal.id}: {pivotal.band_without.name} without it"
-    scale = pivotal.scale_factor_without else return line
-    "{line} (scale factor {scale.to_fixed(2)})"
-  })
+fn pivotal_text(pivotal: Pivotal) -> Text {
+  var line = "{pivotal.id}: {pivotal.band_without?.name else "no average"} without it"
+  if pivotal.scale_factor_without is some(scale) { line += " (scale factor {scale.to_fixed(2)})" }
+  if not pivotal.lets_in.is_empty() { line += "; lets in {pivotal.lets_in.join(", ")}" }
+  if not pivotal.pushes_out.is_empty() { line += "; pushes out {pivotal.pushes_out.join(", ")}" }
+  line
 }
 
 fn reason_text(reason: Reason) -> Text {

@@ -106,16 +106,28 @@ test "the scaled uncertainty is shown exactly when the factor is above 1, whatev
   expect lines.count(line => line.starts_with("Scaled: ")) == if hundredths > 100 { 1 } else { 0 }
 }
 
+fn named(id: Str, band_without: Band?, scale_factor_without: F64?) -> Pivotal {
+  Pivotal { id, band_without, scale_factor_without, lets_in: [], pushes_out: [] }
+}
+
+test "a named result's line ends with those that it lets in and pushes out" {
+  expect pivotal_text(named("a", none, none)) == "a: no average without it"
+  expect pivotal_text(Pivotal { ..named("a", none, none), lets_in: ["d"] })
+    == "a: no average without it; lets in d"
+  expect pivotal_text(Pivotal {
+    ..named("a", :strained, 1.5),
+    lets_in: ["b", "c"],
+    pushes_out: ["d", "e"],
+  }) == "a: strained without it (scale factor 1.50); lets in b, c; pushes out d, e"
+}
+
 test "each number and each result is on its own line of the report" {
   entries = [
     Entry { id: "c", verdict: :included },
     Entry { id: "b", verdict: :excluded(:no_uncertainty) },
     Entry { id: "a", verdict: :included },
   ]
-  pivotal = [
-    Pivotal { id: "a", band_without: :ungraded, scale_factor_without: none },
-    Pivotal { id: "c", band_without: :discrepant, scale_factor_without: 2.5 },
-  ]
+  pivotal = [named("a", :ungraded, none), named("c", :discrepant, 2.5)]
   average = Average { ..scattered(1.5, :strained), pivotal }
   expect report_text(Report { entries, average }, "MeV").lines() == [
     "Average: 10.00 ± 0.50 MeV",

@@ -43,7 +43,8 @@ def check_one_outlier(name, n, rho):
     assert math.isclose(average["uncertainty"], math.sqrt((1 + (n - 1) * rho) / n))
     assert math.isclose(average["chi_squared"], n * (n - 1) / (1 - rho))
     assert average["pivotal"] == [
-        {"id": "m0", "band_without": "consistent", "scale_factor_without": 0}]
+        {"id": "m0", "band_without": "consistent", "scale_factor_without": 0,
+         "lets_in": [], "pushes_out": []}]
 
 
 check_one_outlier("independent", 3000 * SCALE, 0)

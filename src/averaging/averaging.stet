@@ -5,10 +5,14 @@ pub module
 
 import ./agreement
 import ./papers
+import ./pivots { find_pivotal }
 import ./policies
 import ./problems
+import ./retractions { inclusions }
 import ./selection { comes_first, displaces, double_counts, fits_replacements, fits_screen, select }
-import ./summaries { is_summary_of, prevents_average, summarize }
+import ./summaries {
+  gather_included, is_summary_of, marked, papers_of, prevents_average, summarize,
+}
 import ./validation { fit_together, is_slip_in, is_sound, validate }
 import ./verdicts
 
@@ -32,7 +36,7 @@ pub type Reason = verdicts.Reason
 pub type Overlap = verdicts.Overlap
 pub type Average = summaries.Average
 pub type Band = agreement.Band
-pub type Pivotal = summaries.Pivotal
+pub type Pivotal = pivots.Pivotal
 pub type Problem = problems.Problem
 
 pub data Entry { id: Text, verdict: Verdict }
@@ -44,16 +48,7 @@ pub data Report {
 
 // The measurements that these entries list as included.
 pub spec fn included_in(measurements: [Measurement], entries: [Entry]) -> [read Measurement] {
-  claim result.size <= measurements.size
-
-  last = measurements.size - 1
-  if last < 0 { return [] }
-  before = included_in(measurements[..last], entries)
-  if last < entries.size and entries[last].verdict is :included {
-    before + [measurements[last]]
-  } else {
-    before
-  }
+  marked(measurements, entries.map(entry => entry.verdict is :included))
 }
 
 pub fn review(measurements: [Measurement], policy: Policy) -> Report fails Problem {
@@ -63,7 +58,7 @@ pub fn review(measurements: [Measurement], policy: Policy) -> Report fails Probl
   claim if succeeds { fit_together(submitted) }
   claim if fails problem {
     (is_slip_in(problem, submitted) and not is_sound(submitted))
-      or prevents_average(problem, included_in(measurements, entries_for(submitted, policy)))
+      or prevents_average(problem, marked(measurements, inclusions(select(submitted, policy))))
   }
 
   // Every measurement appears exactly once.
@@ -111,18 +106,15 @@ pub fn review(measurements: [Measurement], policy: Policy) -> Report fails Probl
     }
   }
 
-  // The average and its band come from the included results alone, and one of those is named as
-  // deciding the band exactly when the band is different without it.
+  // The average and its band come from the included results alone.
   claim if succeeds {
     is_summary_of(result.average, included_in(measurements, result.entries), policy.band_limits)
   }
 
   // Nothing else goes into it, which `excluded_values_change_nothing` relies on.
   claim if succeeds {
-    identical(
-      result.average,
-      summarize(included_in(measurements, result.entries), policy.band_limits),
-    )
+    summarize(included_in(measurements, result.entries), policy.band_limits) returns summary
+      and differ_only_in_who_is_named(result.average, summary)
   }
 
   // The verdicts follow from the papers alone.
@@ -132,35 +124,24 @@ pub fn review(measurements: [Measurement], policy: Policy) -> Report fails Probl
 
   all_papers = papers_of(measurements)
   validate(all_papers)
-  entries = entries_for(all_papers, policy)
-  average = summarize(gather_included(measurements, entries), policy.band_limits)
-  Report { entries, average }
-}
-
-fn entries_for(all_papers: [Paper], policy: Policy) -> List<Entry> {
   all_verdicts = select(all_papers, policy)
-  List.filled_by(all_papers.size, at => Entry { id: all_papers[at].id, verdict: all_verdicts[at] })
-}
-
-fn gather_included(measurements: [Measurement], entries: [Entry]) -> List<read Measurement> {
-  proved require entries.size == measurements.size
-  claim identical(result, included_in(measurements, entries))
-
-  var included = List<read Measurement>()
-  for at, measurement in measurements {
-    invariant identical(included, included_in(measurements[..at], entries))
-
-    if entries[at].verdict is :included { included.push(measurement) }
+  var summary =
+    summarize(gather_included(measurements, inclusions(all_verdicts)), policy.band_limits)
+  if edit summary is some(average) {
+    average.pivotal = find_pivotal(measurements, policy, all_verdicts, average.band)
   }
 
-  included
+  entries = List.filled_by(all_papers.size, at => Entry {
+    id: all_papers[at].id,
+    verdict: all_verdicts[at],
+  })
+
+  Report { entries, average: summary }
 }
 
-fn papers_of(measurements: [Measurement]) -> List<Paper> {
-  claim result.size == measurements.size
-  claim every at, paper in result { identical(paper, measurements[at].paper) }
-
-  measurements.map(measurement => measurement.paper)
+spec fn differ_only_in_who_is_named(a: Average?, b: Average?) -> Bool {
+  first = a else return b is none
+  b is some(second) and identical(first, Average { ..second, pivotal: first.pivotal })
 }
 
 // A result is never excluded for disagreeing: whatever the values are, the verdicts are the same.
@@ -173,12 +154,14 @@ pub proof fn values_decide_nothing(a: [Measurement], b: [Measurement], policy: P
   }
 }
 
-// Nor does the value of an excluded result reach the average, its band or what decides that.
+// Nor does the value of an excluded result reach the average or its band.
 pub proof fn excluded_values_change_nothing(a: [Measurement], b: [Measurement], policy: Policy) {
   require a.size == b.size, every at in 0..a.size { identical(a[at].paper, b[at].paper) }
   claim if select(papers_of(a), policy) returns _ {
     if review(a, policy) returns first and review(b, policy) returns second {
-      if differ_only_if_excluded(a, b, first.entries) { identical(first.average, second.average) }
+      if differ_only_if_excluded(a, b, first.entries) {
+        differ_only_in_who_is_named(first.average, second.average)
+      }
     }
   }
 

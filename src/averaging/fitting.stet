@@ -37,20 +37,11 @@ pub fn Sample.new(take readings: List<Reading>, correlation: fn(Size, Size) -> F
   Sample { readings, whitener }
 }
 
-// Fits all the readings, or all but the one at `without`.
-pub fn Sample.fit(self, without: Size? = none) -> Fit {
-  require if without is some(at) { at < @readings.size and @readings.size > 1 }
-  claim if @is_in_range(@solve(without)) {
-    succeeds and @is_in_range(result)
-  } else {
-    fails :overflow
-  }
+pub fn Sample.fit(self) -> Fit {
+  claim if @is_in_range(@solve()) { succeeds and @is_in_range(result) } else { fails :overflow }
+  claim if succeeds { result.count == @readings.size }
 
-  claim if succeeds {
-    result.count == @readings.size - if without is none { 0 } else { 1 }
-  }
-
-  fit = @solve(without)
+  fit = @solve()
   if not @is_in_range(fit) { fail FitError.overflow }
   fit
 }
@@ -64,54 +55,24 @@ fn Sample.is_in_range(self, fit: Fit) -> Bool {
     and fit.chi_squared.is_finite()
 }
 
-// Subtracting a reading's share from the whole χ² would be quicker than this, but if it's far off,
-// as when its unit is wrong, the rest would be lost in round-off.
-fn Sample.solve(self, without: Size?) -> Fit {
+fn Sample.solve(self) -> Fit {
   // Everything is measured from the most precise reading, in units of its uncertainty. That keeps
   // the digits of values that agree to many places, and keeps tiny units from underflowing.
-  origin = @most_precise(without)
-  slopes = @whitened(without, reading => origin.uncertainty / reading.uncertainty)
-  var pulls = @whitened(without, reading => (reading.value - origin.value) / reading.uncertainty)
+  origin = @readings.min_by(reading => reading.uncertainty) else panic("there's a reading")
+  slopes = @whitened(reading => origin.uncertainty / reading.uncertainty)
+  var pulls = @whitened(reading => (reading.value - origin.value) / reading.uncertainty)
   shift = project_out(slopes, edit pulls)
   Fit {
     value: origin.value + shift * origin.uncertainty,
     uncertainty: origin.uncertainty / dot(slopes, slopes).sqrt(),
     chi_squared: dot(pulls, pulls),
-    count: if without is none { @readings.size } else { @readings.size - 1 },
+    count: @readings.size,
   }
 }
 
-// A reading that's left out has no part in the fit of the others, however far off it is.
-pub proof fn left_out_is_ignored(a: Sample, b: Sample, left_out: Size) {
-  require identical(a.whitener, b.whitener), a.readings.size == b.readings.size
-  require left_out < a.readings.size, a.readings.size > 1
-  require every at in 0..a.readings.size {
-    at == left_out or identical(a.readings[at], b.readings[at])
-  }
-
-  claim if a.fit(without: left_out) returns first and b.fit(without: left_out) returns second {
-    identical(first, second)
-  }
-}
-
-fn Sample.most_precise(self, without: Size?) -> Reading {
-  var others = copy @readings
-  if without is some(at) { _ = others.remove(at) }
-  others.min_by(reading => reading.uncertainty) else panic("a reading is left")
-}
-
-// Whitens one number from each reading. Leaving a reading out is the same as letting it take any
-// value, so nothing is kept of the direction in which it would move the result.
-fn Sample.whitened(self, without: Size?, number_of: fn(Reading) -> F64) -> List<F64> {
-  var numbers = @readings.map(number_of)
-  left_out = without else return @whitener.whiten(numbers)
-  numbers[left_out] = 0.0
-  var direction = List.filled(numbers.size, 0.0)
-  direction[left_out] = 1.0
-
-  var whitened = @whitener.whiten(numbers)
-  _ = project_out(@whitener.whiten(direction), edit whitened)
-  whitened
+// Whitens one number from each reading.
+fn Sample.whitened(self, number_of: fn(Reading) -> F64) -> List<F64> {
+  @whitener.whiten(@readings.map(number_of))
 }
 
 // Subtracts the multiple of `direction` that leaves `vector` shortest, and returns that multiple.

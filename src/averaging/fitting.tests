@@ -56,24 +56,6 @@ test "a result that a float can't hold is refused" {
   expect sample([(1e300, 1e-300), (-1e300, 1e-300)]).fit() fails :overflow
 }
 
-test "leaving a reading out is the same as never having had it" {
-  pairs = [(10.0, 1.0), (13.0, 2.0), (8.5, 0.5), (11.0, 4.0)]
-  rho = each(0.0, -0.3, 0.8)
-  at = each(0..4)
-  fit = sample(pairs, rho).fit(without: at)
-  expected = sample(pairs[..at] + pairs[at + 1..], rho).fit()
-  expect fit.count == 3
-  expect is_close(fit.value, expected.value)
-  expect is_close(fit.uncertainty, expected.uncertainty)
-  expect is_close(fit.chi_squared, expected.chi_squared)
-}
-
-test "a wild or overwhelming reading leaves no trace when it's left out" {
-  extreme = each((1e30, 1.0), (1e30, 1e-30), (15.0, 1e-30))
-  fit = sample([extreme, (10.0, 3.0), (20.0, 4.0)], 0.5).fit(without: 0)
-  expect is_close(fit.chi_squared, 100.0 / 13.0)
-}
-
 test "a correlation is total once it leaves less than a billionth of a variance" {
   pair = [(1.0, 1.0), (3.0, 1.0)]
   expect sample(pair, 1.0 - 0.6e-9).fit().value.is_near(2.0, 1e-6)

@@ -1,8 +1,8 @@
 // Compares whole reviews of random submissions with a slow model, which calls none of the library.
 import random
 import ./averaging {
-  Average, Band, BandLimits, Measurement, Paper, Policy, Preference, Reason, Status, Verdict,
-  review,
+  Average, Band, BandLimits, Measurement, Paper, Pivotal, Policy, Preference, Reason, Status,
+  Verdict, review,
 }
 
 // Everything comes from a few choices, so that ties, overlaps and chains are common.
@@ -242,18 +242,48 @@ fn expect_true_average(
   expect average.degrees_of_freedom == included.size - 1
   expect average.scale_factor == scale
   expect average.band == model_band(included, limits)
+}
 
-  var pivotal = List<(Text, Band, F64?)>()
-  for at, measurement in included {
-    others = included[..at] + included[at + 1..]
-    band = model_band(others, limits)
-    if band != average.band {
-      pivotal.push((measurement.paper.id, band, model_scale(others)))
-    }
+// These are sorted by id.
+fn model_included(measurements: [Measurement], policy: Policy) -> List<Measurement> {
+  papers = measurements.map(m => m.paper)
+  measurements.filter(m => is_included(m.paper, papers, policy)).sorted_by(m => m.paper.id[..])
+}
+
+fn can_be_averaged(measurements: [Measurement]) -> Bool {
+  for count in 1..=measurements.size {
+    if has_total_correlations(measurements[..count]) { return false }
   }
 
-  expect average.pivotal.map(p => (p.id, p.band_without, p.scale_factor_without))
-    == pivotal.sorted_by(p => p.0[..])
+  true
+}
+
+fn ids_of(measurements: [Measurement]) -> List<Text> { measurements.map(m => Text(m.paper.id)) }
+
+fn model_pivotal(measurements: [Measurement], policy: Policy) -> List<Pivotal> {
+  before = model_included(measurements, policy)
+  var pivotal = List<Pivotal>()
+  for at, id in ids_of(measurements) {
+    var resubmitted = copy measurements
+    resubmitted[at].paper.status = :retracted
+    after = model_included(resubmitted, policy)
+    var named = Pivotal {
+      id,
+      band_without: none,
+      scale_factor_without: none,
+      lets_in: ids_of(after).filter(other => not ids_of(before).has(other)),
+      pushes_out: ids_of(before).filter(other => other != id and not ids_of(after).has(other)),
+    }
+
+    if can_be_averaged(after) {
+      named.band_without = model_band(after, policy.band_limits)
+      named.scale_factor_without = model_scale(after)
+    }
+
+    if named.band_without != model_band(before, policy.band_limits) { pivotal.push(named) }
+  }
+
+  pivotal.sorted_by(named => named.id[..])
 }
 
 fn expect_true_review(measurements: [Measurement], policy: Policy, tolerance: F64 = 1e-9) {
@@ -269,6 +299,8 @@ fn expect_true_review(measurements: [Measurement], policy: Policy, tolerance: F6
   if report.average is some(average) {
     expect_true_average(average, included, policy.band_limits, tolerance)
   }
+
+  expect (report.average?.pivotal else []) == model_pivotal(measurements, policy)
 }
 
 // A generated seed reaches a rare case only now and then, so these are tried on every run.
@@ -347,4 +379,21 @@ test "the random submissions reach every band and every kind of verdict" {
       v => v is :excluded(:overlaps(overlap)) and overlap.decided_by == decided_by
     )
   }
+}
+
+test "the random submissions name results that let others in, push them out or leave no average" {
+  var rng = random.new(3), pivotal = List<Pivotal>()
+  for _ in 0..1000 {
+    var measurements = random_measurements(edit rng)
+    strengthen_correlations(edit measurements, edit rng)
+    report = review(measurements, random_policy(edit rng)) catch :impossible_correlations(_) {
+      continue
+    }
+
+    pivotal += report.average?.pivotal else []
+  }
+
+  expect pivotal.any(named => named.lets_in.size > 1)
+  expect pivotal.any(named => not named.pushes_out.is_empty())
+  expect pivotal.any(named => named.band_without is none)
 }

@@ -1,7 +1,8 @@
-// Averages the included measurements, and finds those that decide the band.
+// Averages the included measurements, and grades their agreement.
 import ./agreement { Band, grade, scale_factor, scaled_uncertainty }
 import ./fitting { Fit, Reading, Sample }
 import ./papers { Paper }
+import ./pivots { Pivotal }
 import ./policies { BandLimits }
 import ./problems { Problem }
 
@@ -19,8 +20,37 @@ pub data Average {
   pivotal: List<Pivotal>,  // sorted by id
 }
 
-// An included result whose removal would change the band.
-pub data Pivotal { id: Text, band_without: Band, scale_factor_without: F64? }
+pub fn papers_of(measurements: [Measurement]) -> List<Paper> {
+  claim result.size == measurements.size
+  claim every at, paper in result { identical(paper, measurements[at].paper) }
+
+  measurements.map(measurement => measurement.paper)
+}
+
+// The measurements that `is_included` marks.
+pub spec fn marked(measurements: [Measurement], is_included: [Bool]) -> [read Measurement] {
+  claim result.size <= measurements.size
+
+  last = measurements.size - 1
+  if last < 0 { return [] }
+  before = marked(measurements[..last], is_included)
+  if last < is_included.size and is_included[last] { before + [measurements[last]] } else { before }
+}
+
+pub fn gather_included(measurements: [Measurement], is_included: [Bool]) -> List<read Measurement> {
+  from measurements
+  proved require is_included.size == measurements.size
+  claim identical(result, marked(measurements, is_included))
+
+  var included = List<read Measurement>()
+  for at, measurement in measurements {
+    invariant identical(included, marked(measurements[..at], is_included))
+
+    if is_included[at] { included.push(measurement) }
+  }
+
+  included
+}
 
 // The average gives this fit's numbers, and the band that the limits give its scale factor.
 spec fn reports_fit(average: Average, fit: Fit, limits: BandLimits) -> Bool {
@@ -31,43 +61,6 @@ spec fn reports_fit(average: Average, fit: Fit, limits: BandLimits) -> Bool {
     and average.degrees_of_freedom == fit.count - 1
     and identical(average.scale_factor, scale_factor(fit))
     and average.band == grade(average.scale_factor, limits)
-}
-
-// `pivotal` gives the scale factor and the band of the sample without the reading `at`.
-spec fn is_without(pivotal: Pivotal, sample: Sample, at: Size, limits: BandLimits) -> Bool {
-  at < sample.readings.size
-    and sample.readings.size > 1
-    and sample.fit(without: at) returns rest
-    and identical(pivotal.scale_factor_without, scale_factor(rest))
-    and pivotal.band_without == grade(pivotal.scale_factor_without, limits)
-}
-
-// The sample has this band without the reading `at`.
-spec fn keeps_band(band: Band, sample: Sample, at: Size, limits: BandLimits) -> Bool {
-  if sample.readings.size == 1 { return band is :ungraded }
-  at < sample.readings.size
-    and sample.fit(without: at) returns rest
-    and grade(scale_factor(rest), limits) == band
-}
-
-// A result is named exactly when the band is different without it.
-spec fn names_pivotal(
-  pivotal: [Pivotal],
-  included: [read Measurement],
-  sample: Sample,
-  band: Band,
-  limits: BandLimits,
-) -> Bool {
-  (every named in pivotal {
-    named.band_without != band and any at, measurement in included {
-      named.id == measurement.paper.id and is_without(named, sample, at, limits)
-    }
-  })
-    and every at, measurement in included {
-      keeps_band(band, sample, at, limits) or any named in pivotal {
-        named.id == measurement.paper.id and is_without(named, sample, at, limits)
-      }
-    }
 }
 
 pub spec fn is_summary_of(
@@ -81,19 +74,15 @@ pub spec fn is_summary_of(
     and sample_of(by_id(included)) returns sample
     and sample.fit() returns fit
     and reports_fit(average, fit, limits)
-    and names_pivotal(average.pivotal, by_id(included), sample, average.band, limits)
 }
 
 spec fn are_correlated(a: Paper, b: Paper) -> Bool {
   a.correlation_with(b) is some(coefficient) and coefficient != 0.0
 }
 
-// A float can't hold a reading's uncertainty, the sample's fit, its scaled uncertainty, or its fit
-// without some reading.
+// A float can't hold a reading's uncertainty, the sample's fit or its scaled uncertainty.
 spec fn overflows(sample: Sample) -> Bool {
-  (if sample.fit() returns fit { not scaled_uncertainty(fit).is_finite() } else { true })
-    or (sample.readings.size > 1
-      and any at in 0..sample.readings.size { sample.fit(without: at) fails })
+  if sample.fit() returns fit { not scaled_uncertainty(fit).is_finite() } else { true }
 }
 
 // Whether `problem` has grounds in these measurements' numbers.
@@ -109,7 +98,8 @@ pub spec fn prevents_average(problem: Problem, included: [read Measurement]) -> 
   }
 }
 
-// Returns none if there's nothing to average.
+// Returns none if there's nothing to average. It leaves `pivotal` empty, since that depends on the
+// excluded measurements too.
 pub fn summarize(take included: List<read Measurement>, limits: BandLimits) -> Average? {
   claim if succeeds { is_summary_of(result, old included, limits) }
   claim if fails problem { prevents_average(problem, old included) }
@@ -195,7 +185,6 @@ fn average_of(included: [read Measurement], limits: BandLimits) -> Average {
       and sample.fit() returns fit
       and reports_fit(result, fit, limits)
       and result.scaled_uncertainty.is_finite()
-      and names_pivotal(result.pivotal, included, sample, result.band, limits)
       and every each in included { each.paper.total_uncertainty().is_finite() }
   }
 
@@ -203,7 +192,6 @@ fn average_of(included: [read Measurement], limits: BandLimits) -> Average {
   fit = sample.fit()
   widened = scaled_uncertainty(fit)
   if not widened.is_finite() { fail fitting.FitError.overflow }
-  band = grade(scale_factor(fit), limits)
   Average {
     value: fit.value,
     uncertainty: fit.uncertainty,
@@ -211,35 +199,7 @@ fn average_of(included: [read Measurement], limits: BandLimits) -> Average {
     chi_squared: fit.chi_squared,
     degrees_of_freedom: fit.count - 1,
     scale_factor: scale_factor(fit),
-    band,
-    pivotal: find_pivotal(included, sample, band, limits),
+    band: grade(scale_factor(fit), limits),
+    pivotal: [],
   }
-}
-
-fn find_pivotal(
-  included: [read Measurement],
-  sample: Sample,
-  band: Band,
-  limits: BandLimits,
-) -> List<Pivotal> {
-  proved require sample.readings.size == included.size
-  proved require if included.size == 1 { band is :ungraded }
-  claim if succeeds { names_pivotal(result, included, sample, band, limits) }
-  claim if fails error { error is :overflow and overflows(sample) }
-
-  // A lone result is ungraded, and so is what's left without it.
-  if included.size == 1 { return [] }
-
-  var pivotal = List<Pivotal>()
-  for at, measurement in included {
-    invariant names_pivotal(pivotal, included[..at], sample, band, limits)
-
-    scale_factor_without = scale_factor(sample.fit(without: at))
-    band_without = grade(scale_factor_without, limits)
-    if band_without != band {
-      pivotal.push(Pivotal { id: measurement.paper.id, band_without, scale_factor_without })
-    }
-  }
-
-  pivotal
 }

@@ -1,15 +1,21 @@
-import ./samples { paper }
+import ./averaging { Policy, review }
+import ./samples { paper, published_only }
 
 // Measurements "0", "1" and so on, each with an uncertainty of 1.
 fn measured(values: [Value]) -> List<Measurement> {
   List.filled_by(values.size, at => Measurement { paper: paper("{at}"), value: values[at] })
 }
 
-fn average(measurements: [Measurement]) -> Average {
-  summarize(measurements.map(each => each), BandLimits {}) else panic("there are measurements")
+fn average(measurements: [Measurement], band_limits: BandLimits = BandLimits {}) -> Average {
+  report = review(measurements, Policy { ..published_only(), band_limits })
+  report.average else panic("there are measurements")
 }
 
-fn pivotal_bands(values: [Value]) -> List<(Text, Band)> {
+fn named_alone(id: Str, band_without: Band, scale_factor_without: F64) -> Pivotal {
+  Pivotal { id, band_without, scale_factor_without, lets_in: [], pushes_out: [] }
+}
+
+fn pivotal_bands(values: [Value]) -> List<(Text, Band?)> {
   average(measured(values)).pivotal.map(each => (each.id, each.band_without))
 }
 
@@ -28,7 +34,7 @@ test "an outlier stays in the average, and is named" {
     degrees_of_freedom: 3,
     scale_factor: 4.0,
     band: :discrepant,
-    pivotal: [Pivotal { id: "2", band_without: :consistent, scale_factor_without: 0.0 }],
+    pivotal: [named_alone("2", :consistent, 0.0)],
   }
 }
 
@@ -39,13 +45,12 @@ test "a result is also named if the band is worse without it, or can't be graded
 
 test "the band without a result is graded by the policy's limits too" {
   // The scale factor is 4.16 for all three, and 1.41 without the last.
-  measurements = measured([0.0, 2.0, 8.0])
-  three: List<read Measurement> = measurements.map(each => each)
+  three = measured([0.0, 2.0, 8.0])
   (consistent, strained, band_without) =
     each((1.5, 3.0, Band.consistent), (0.5, 1.5, Band.strained))
-  expect summarize(three, BandLimits { consistent, strained })?.pivotal
-    == [Pivotal { id: "2", band_without, scale_factor_without: 1.41 }]
-  expect summarize(three, BandLimits { consistent: 0.5, strained: 1.4 })?.pivotal == []
+  expect average(three, BandLimits { consistent, strained }).pivotal
+    == [named_alone("2", band_without, 1.41)]
+  expect average(three, BandLimits { consistent: 0.5, strained: 1.4 }).pivotal == []
 }
 
 test "no single result decides the band of two distant camps" {

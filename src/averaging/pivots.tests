@@ -1,0 +1,71 @@
+import ./averaging { Name, Uncertainty, Value, review }
+import ./samples { paper, published_only }
+
+fn measured(id: Str, value: Value, uncertainty: Uncertainty, shares: [Name] = []) -> Measurement {
+  var measurement = Measurement {
+    paper: Paper { ..paper(id), uncertainties: [uncertainty] },
+    value,
+  }
+
+  measurement.paper.data_sets.extend(shares)
+  measurement
+}
+
+fn named_in(measurements: [Measurement]) -> List<Pivotal> {
+  review(measurements, published_only()).average?.pivotal else panic("something is included")
+}
+
+test "a lone result is named if two would take its place" {
+  lone = measured("a", 0.0, 1.0, ["x", "y"])
+  expect named_in([lone, measured("c", 0.0, 3.0, ["x"])]) == []
+  expect named_in([lone, measured("c", 0.0, 3.0, ["x"]), measured("b", 15.0, 4.0, ["y"])]) == [
+    Pivotal {
+      id: "a",
+      band_without: :discrepant,
+      scale_factor_without: 3.0,
+      lets_in: ["b", "c"],
+      pushes_out: [],
+    },
+  ]
+}
+
+test "overflow without a result names it, and doesn't refuse the submission" {
+  wild = measured("c", 1e200, 2.0, ["x"])
+  expect named_in([measured("b", 0.0, 1.0), measured("a", 0.0, 1.0, ["x"]), wild]) == [
+    Pivotal {
+      id: "a",
+      band_without: none,
+      scale_factor_without: none,
+      lets_in: ["c"],
+      pushes_out: [],
+    },
+    Pivotal {
+      id: "b",
+      band_without: :ungraded,
+      scale_factor_without: none,
+      lets_in: [],
+      pushes_out: [],
+    },
+  ]
+}
+
+test "there's no average without a result if the one that's left would be refused" {
+  var vague = measured("b", 0.0, 1.0, ["x"])
+  vague.paper.uncertainties = [1.7e308, 1.7e308]
+  expect named_in([vague]) fails :overflow
+  expect named_in([measured("a", 0.0, 1.0, ["x"]), vague]) is [named] and named.band_without is none
+}
+
+test "a wild or overwhelming result leaves no trace when it's retracted" {
+  (value, uncertainty) = each((1e30, 1.0), (1e30, 1e-30), (50.0, 1e-30))
+  var three = [
+    measured("a", value, uncertainty),
+    measured("b", 10.0, 3.0),
+    measured("c", 15.0, 4.0),
+  ]
+  three[0].paper.correlations = Map.of_pairs([("b", 0.5), ("c", 0.5)])
+  three[1].paper.correlations["c"] = 0.5
+
+  // χ² is 25 / 13 for the other two.
+  expect named_in(three) is [named] and named.id == "a" and named.scale_factor_without == 1.39
+}
