@@ -41,7 +41,13 @@ fn average_lines(average: Average, unit: Str) -> List<Text> {
 
   freedom = average.degrees_of_freedom.with_noun("degree", "degrees")
   details = "scale factor {scale.to_fixed(2)}, χ² {average.chi_squared.to_fixed(2)}"
-  lines.push("Agreement: {average.band.name} ({details} for {freedom} of freedom)")
+  among: Text = if average.graded_on is some(ids) {
+    ", among the {ids.size} most precise"
+  } else {
+    ""
+  }
+
+  lines.push("Agreement: {average.band.name} ({details} for {freedom} of freedom{among})")
   lines
 }
 

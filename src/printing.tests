@@ -95,6 +95,7 @@ fn scattered(scale: F64, band: Band) -> Average {
     degrees_of_freedom: 1,
     scale_factor: scale,
     band,
+    graded_on: none,
     pivotal: [],
   }
 }

@@ -1,5 +1,6 @@
 // Grades how well the readings of a fit agree.
 import ./fitting { Fit }
+import ./papers { to_12_digits }
 import ./policies { BandLimits }
 
 // Fewer than two results can't agree or disagree, so they're ungraded.
@@ -37,10 +38,25 @@ pub proof fn more_scatter_is_no_better(smaller: F64, larger: F64, limits: BandLi
   claim Int(grade(smaller, limits)) <= Int(grade(larger, limits))
 }
 
-// Widens the fit's uncertainty to cover the scatter. Close agreement never narrows it.
-pub fn scaled_uncertainty(fit: Fit) -> F64 {
-  claim if fit.uncertainty >= 0.0 { not (result < fit.uncertainty) }
+// Whether a reading of this fit is within the Particle Data Group's cutoff, 3·√N times the fit's
+// uncertainty, or equals it to 12 significant digits.
+pub fn is_precise(uncertainty: F64, fit: Fit) -> Bool {
+  cutoff = 3.0 * F64(fit.count).sqrt() * fit.uncertainty
+  if uncertainty <= cutoff { return true }
 
-  if scale_factor(fit) is some(factor) and factor > 1.0 { return fit.uncertainty * factor }
-  fit.uncertainty
+  // Rounding is slow, so it's kept for those that are close enough to tie.
+  uncertainty <= cutoff * (1.0 + 2e-11) and to_12_digits(uncertainty) == to_12_digits(cutoff)
+}
+
+// Whether `a` has a strictly larger scale factor than `b`, once they're rounded.
+pub fn scatters_more(a: Fit, b: Fit) -> Bool {
+  scale_factor(a) is some(ours) and scale_factor(b) is some(theirs) and ours > theirs
+}
+
+// Widens an uncertainty to cover the scatter. Close agreement never narrows it.
+pub fn scaled_uncertainty(uncertainty: F64, scale: F64?) -> F64 {
+  claim if uncertainty >= 0.0 { not (result < uncertainty) }
+
+  if scale is some(factor) and factor > 1.0 { return uncertainty * factor }
+  uncertainty
 }

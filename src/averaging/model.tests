@@ -215,11 +215,22 @@ fn model_fit(measurements: [Measurement]) -> (F64, F64, F64) {
   (mean, 1.0 / weight.sqrt(), weighted_product(measurements, residuals, residuals))
 }
 
-fn model_scale(measurements: [Measurement]) -> F64? {
+fn plain_scale(measurements: [Measurement]) -> F64? {
   if measurements.size < 2 { return none }
   hundredths = 100.0 * (model_fit(measurements).2 / F64(measurements.size - 1)).sqrt()
   (if hundredths % 1.0 < 0.4999 { hundredths.floor() } else { hundredths.ceil() }) / 100.0
 }
+
+// The precise results if they have the larger factor, and otherwise all of them.
+fn model_graded(measurements: [Measurement]) -> List<Measurement> {
+  of_all = plain_scale(measurements) else return measurements
+  squared_cutoff = 9.0 * F64(measurements.size) * model_fit(measurements).1.powi(2)
+  precise = measurements.filter(m => variance(m.paper) / squared_cutoff < 1.0 + 1e-12)
+  if plain_scale(precise) is some(own) and own > of_all { return precise }
+  measurements
+}
+
+fn model_scale(measurements: [Measurement]) -> F64? { plain_scale(model_graded(measurements)) }
 
 fn model_band(measurements: [Measurement], limits: BandLimits) -> Band {
   scale = model_scale(measurements) else return :ungraded
@@ -233,13 +244,16 @@ fn expect_true_average(
   limits: BandLimits,
   tolerance: F64,
 ) {
-  (mean, uncertainty, chi_squared) = model_fit(included)
+  (mean, uncertainty, _) = model_fit(included)
+  graded = model_graded(included)
   scale = model_scale(included)
   expect average.value.is_near(mean, tolerance)
   expect average.uncertainty.is_near(uncertainty, tolerance)
   expect average.scaled_uncertainty.is_near(uncertainty * max(scale else 1.0, 1.0), tolerance)
-  expect average.chi_squared.is_near(chi_squared, tolerance)
-  expect average.degrees_of_freedom == included.size - 1
+  expect average.chi_squared.is_near(model_fit(graded).2, tolerance)
+  expect average.degrees_of_freedom == graded.size - 1
+  expect (average.graded_on is none) == (graded.size == included.size)
+  if average.graded_on is some(ids) { expect ids == ids_of(graded).sorted() }
   expect average.scale_factor == scale
   expect average.band == model_band(included, limits)
 }
@@ -314,6 +328,35 @@ test "a thousand fixed reviews match the model" {
 test "a review matches the model" (seed: u32) {
   var rng = random.new(seed)
   expect_true_review(random_measurements(edit rng), random_policy(edit rng))
+}
+
+// Widens some uncertainties, to either side of the cutoff. Returns whether the review was then
+// graded on its precise results.
+fn try_imprecise_results(edit rng: random.Rng) -> Bool {
+  var measurements = random_measurements(edit rng)
+  for edit measurement in measurements {
+    if rng.chance(0.35) {
+      measurement.paper.uncertainties.push(F64(rng.between(4, 40)))
+    }
+  }
+
+  policy = random_policy(edit rng)
+  expect_true_review(measurements, policy)
+  review(measurements, policy).average?.graded_on is not none
+}
+
+test "a review with imprecise results matches the model" (seed: u32) {
+  var rng = random.new(seed)
+  _ = try_imprecise_results(edit rng)
+}
+
+test "of a thousand fixed submissions with imprecise results, many are graded without them" {
+  var rng = random.new(4), graded_on_precise = 0
+  for _ in 0..1000 {
+    if try_imprecise_results(edit rng) { graded_on_precise += 1 }
+  }
+
+  expect graded_on_precise >= 50
 }
 
 // Returns whether the submission got a report.

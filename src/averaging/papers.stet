@@ -1,5 +1,6 @@
 // What a reviewer knows about a measurement, apart from its value. The code that chooses among
 // measurements is given only this, so it can't tell which of them disagree.
+import printf
 
 pub type Name = Text where not it.is_blank(), "can't be blank"
 pub type Year = Int where 1000 <= it <= 9999
@@ -24,6 +25,20 @@ pub fn Paper.total_uncertainty(self) -> F64 {
   var total = 0.0
   for part in @uncertainties { total = total.hypot(part) }
   total
+}
+
+// Rounds an uncertainty to the significant digits that count when it's compared with another.
+pub fn to_12_digits(uncertainty: F64) -> F64 {
+  claim never panics
+  claim result >= 0.0 and result.bits() < 1 << 63
+
+  // Only one that overflowed isn't written as a finite number.
+  if printf.format_double(uncertainty, 'e', 11).to_float() is some(rounded)
+      and rounded.is_finite() {
+    rounded.abs()
+  } else {
+    F64.infinity()
+  }
 }
 
 // Either of two papers may supply their correlation.

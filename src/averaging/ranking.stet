@@ -1,6 +1,5 @@
 // Orders papers by the policy's preferences.
-import printf
-import ./papers { Paper }
+import ./papers { Paper, to_12_digits }
 import ./policies { Policy, Preference }
 
 pub spec fn is_better_by(preference: Preference, a: Paper, b: Paper, policy: Policy) -> Bool {
@@ -120,16 +119,4 @@ fn score(paper: Paper, policy: Policy, preference: Preference) -> Int {
 
 // Keeps 12 significant digits, so that round-off from adding an uncertainty's parts doesn't settle
 // a tie that the next preference should.
-fn rounded_uncertainty(paper: Paper) -> F64 {
-  claim never panics
-  claim result >= 0.0 and result.bits() < 1 << 63
-
-  total = paper.total_uncertainty()
-
-  // Only a total that overflowed isn't written as a finite number.
-  if printf.format_double(total, 'e', 11).to_float() is some(rounded) and rounded.is_finite() {
-    rounded.abs()
-  } else {
-    F64.infinity()
-  }
-}
+fn rounded_uncertainty(paper: Paper) -> F64 { to_12_digits(paper.total_uncertainty()) }

@@ -1,5 +1,5 @@
 // Averages the included measurements, and grades their agreement.
-import ./agreement { Band, grade, scale_factor, scaled_uncertainty }
+import ./agreement { Band, grade, is_precise, scale_factor, scaled_uncertainty, scatters_more }
 import ./fitting { Fit, Reading, Sample }
 import ./papers { Paper }
 import ./pivots { Pivotal }
@@ -17,6 +17,10 @@ pub data Average {
   degrees_of_freedom: Size,
   scale_factor: F64?,  // This is none for a single result.
   band: Band,
+
+  // The sorted ids of the precise results, if their scale factor is larger than that of all the
+  // included ones. The factor, χ² and the degrees of freedom are then theirs.
+  graded_on: List<Text>?,
   pivotal: List<Pivotal>,  // sorted by id
 }
 
@@ -52,15 +56,52 @@ pub fn gather_included(measurements: [Measurement], is_included: [Bool]) -> List
   included
 }
 
-// The average gives this fit's numbers, and the band that the limits give its scale factor.
-spec fn reports_fit(average: Average, fit: Fit, limits: BandLimits) -> Bool {
+// The average gives the value and the uncertainty of `fit`, and the agreement of `graded`.
+spec fn reports_fits(average: Average, fit: Fit, graded: Fit, limits: BandLimits) -> Bool {
   identical(average.value, fit.value)
     and identical(average.uncertainty, fit.uncertainty)
-    and identical(average.scaled_uncertainty, scaled_uncertainty(fit))
-    and identical(average.chi_squared, fit.chi_squared)
-    and average.degrees_of_freedom == fit.count - 1
-    and identical(average.scale_factor, scale_factor(fit))
+    and identical(
+      average.scaled_uncertainty,
+      scaled_uncertainty(fit.uncertainty, average.scale_factor),
+    )
+    and identical(average.chi_squared, graded.chi_squared)
+    and average.degrees_of_freedom == graded.count - 1
+    and identical(average.scale_factor, scale_factor(graded))
     and average.band == grade(average.scale_factor, limits)
+}
+
+spec fn is_below(scale: F64?, other: F64?) -> Bool {
+  scale is some(ours) and other is some(theirs) and ours < theirs
+}
+
+// It's graded on the precise results exactly when there are two or more, with a larger factor.
+spec fn is_average_of(
+  average: Average,
+  fit: Fit,
+  precise: [read Measurement],
+  limits: BandLimits,
+) -> Bool {
+  if precise.size >= 2
+      and fit_of(precise) returns own
+      and is_below(scale_factor(fit), scale_factor(own)) {
+    reports_fits(average, fit, own, limits) and average.graded_on == ids_of(precise)
+  } else {
+    reports_fits(average, fit, fit, limits) and average.graded_on is none
+  }
+}
+
+// The average's scale factor isn't below that of these results alone, if they have one.
+spec fn covers_scatter(average: Average, results: [read Measurement]) -> Bool {
+  results.size < 2
+    or (fit_of(results) returns fit and not is_below(average.scale_factor, scale_factor(fit)))
+}
+
+spec fn summarizes(average: Average, included: [read Measurement], limits: BandLimits) -> Bool {
+  included.size > 0
+    and fit_of(included) returns fit
+    and is_average_of(average, fit, precise_among(included, fit), limits)
+    and covers_scatter(average, included)
+    and covers_scatter(average, precise_among(included, fit))
 }
 
 pub spec fn is_summary_of(
@@ -70,30 +111,46 @@ pub spec fn is_summary_of(
 ) -> Bool {
   opaque
   average = summary else return included.size == 0
-  included.size > 0
-    and sample_of(by_id(included)) returns sample
-    and sample.fit() returns fit
-    and reports_fit(average, fit, limits)
+  summarizes(average, by_id(included), limits)
 }
 
 spec fn are_correlated(a: Paper, b: Paper) -> Bool {
   a.correlation_with(b) is some(coefficient) and coefficient != 0.0
 }
 
-// A float can't hold a reading's uncertainty, the sample's fit or its scaled uncertainty.
-spec fn overflows(sample: Sample) -> Bool {
-  if sample.fit() returns fit { not scaled_uncertainty(fit).is_finite() } else { true }
+// A float can't hold a reading's uncertainty, or a number of their fit.
+spec fn fit_overflows(included: [read Measurement]) -> Bool {
+  included.size > 0 and sample_of(included) returns sample and sample.fit() fails
+}
+
+// A float can't hold these results' own fit, or `fit`'s uncertainty once their factor scales it.
+spec fn grading_overflows(results: [read Measurement], fit: Fit) -> Bool {
+  results.size >= 2
+    and (fit_overflows(results)
+      or (fit_of(results) returns own
+        and not scaled_uncertainty(fit.uncertainty, scale_factor(own)).is_finite()))
+}
+
+spec fn overflows(included: [read Measurement]) -> Bool {
+  included.size > 0
+    and (fit_overflows(included)
+      or (fit_of(included) returns fit
+        and (grading_overflows(included, fit)
+          or grading_overflows(precise_among(included, fit), fit))))
+}
+
+spec fn is_correlated_in(id: Str, included: [read Measurement]) -> Bool {
+  any a in included {
+    a.paper.id == id and any b in included { are_correlated(a.paper, b.paper) }
+  }
 }
 
 // Whether `problem` has grounds in these measurements' numbers.
 pub spec fn prevents_average(problem: Problem, included: [read Measurement]) -> Bool {
   opaque
   match problem {
-    :impossible_correlations(id) => any a in included {
-      a.paper.id == id and any b in included { are_correlated(a.paper, b.paper) }
-    }
-    :overflow =>
-      included.size > 0 and sample_of(by_id(included)) returns sample and overflows(sample)
+    :impossible_correlations(id) => is_correlated_in(id, included)
+    :overflow => overflows(by_id(included))
     else => false
   }
 }
@@ -106,7 +163,8 @@ pub fn summarize(take included: List<read Measurement>, limits: BandLimits) -> A
   claim if succeeds {
     match result {
       none => (old included).size == 0
-      some(average) => average.degrees_of_freedom == (old included).size - 1
+      some(average) => average.degrees_of_freedom
+          == (average.graded_on?.size else (old included).size) - 1
         and average.band == grade(average.scale_factor, limits)
         and (average.band is :ungraded) == ((old included).size == 1)
         and average.value.is_finite()
@@ -121,13 +179,7 @@ pub fn summarize(take included: List<read Measurement>, limits: BandLimits) -> A
   }
 
   if included.is_empty() { return none }
-  sorted = by_id(included)
-  average_of(sorted, limits) catch error {
-    match error {
-      :impossible_correlations(at) => fail Problem.impossible_correlations(sorted[at].paper.id)
-      :overflow => fail Problem.overflow
-    }
-  }
+  average_of(by_id(included), limits)
 }
 
 // In a fixed order, even the round-off is the same however they were submitted.
@@ -178,28 +230,54 @@ fn correlated_ids(included: [read Measurement]) -> Set<Text> {
   ids
 }
 
+fn fit_of(included: [read Measurement]) -> Fit {
+  require included.size > 0
+
+  sample_of(included).fit() catch error {
+    match error {
+      :impossible_correlations(at) => fail Problem.impossible_correlations(included[at].paper.id)
+      :overflow => fail Problem.overflow
+    }
+  }
+}
+
+fn precise_among(included: [read Measurement], fit: Fit) -> List<read Measurement> {
+  included.filter(each => is_precise(each.paper.total_uncertainty(), fit))
+}
+
+fn ids_of(included: [read Measurement]) -> List<Text> { included.map(each => Text(each.paper.id)) }
+
 fn average_of(included: [read Measurement], limits: BandLimits) -> Average {
-  claim if fails :overflow { sample_of(included) returns sample and overflows(sample) }
+  claim if fails :overflow { overflows(included) }
   claim if succeeds {
-    sample_of(included) returns sample
-      and sample.fit() returns fit
-      and reports_fit(result, fit, limits)
+    summarizes(result, included, limits)
       and result.scaled_uncertainty.is_finite()
       and every each in included { each.paper.total_uncertainty().is_finite() }
   }
 
-  sample = sample_of(included)
-  fit = sample.fit()
-  widened = scaled_uncertainty(fit)
-  if not widened.is_finite() { fail fitting.FitError.overflow }
+  fit = fit_of(included)
+  var graded = fit, graded_on: List<Text>? = none
+  precise = precise_among(included, fit)
+  if 2 <= precise.size < included.size {
+    own = fit_of(precise)
+    if scatters_more(own, fit) {
+      graded = own
+      graded_on = ids_of(precise)
+    }
+  }
+
+  scale = scale_factor(graded)
+  widened = scaled_uncertainty(fit.uncertainty, scale)
+  if not widened.is_finite() { fail Problem.overflow }
   Average {
     value: fit.value,
     uncertainty: fit.uncertainty,
     scaled_uncertainty: widened,
-    chi_squared: fit.chi_squared,
-    degrees_of_freedom: fit.count - 1,
-    scale_factor: scale_factor(fit),
-    band: grade(scale_factor(fit), limits),
+    chi_squared: graded.chi_squared,
+    degrees_of_freedom: graded.count - 1,
+    scale_factor: scale,
+    band: grade(scale, limits),
+    graded_on,
     pivotal: [],
   }
 }

@@ -34,6 +34,7 @@ test "an outlier stays in the average, and is named" {
     degrees_of_freedom: 3,
     scale_factor: 4.0,
     band: :discrepant,
+    graded_on: none,
     pivotal: [named_alone("2", :consistent, 0.0)],
   }
 }
@@ -124,4 +125,28 @@ test "an uncertainty that overflows is refused among three results too" {
 
 test "an average whose uncertainty is too small for a float is refused" {
   expect average(List.filled_by(5, at => reading("{at}", 1.0, 5e-324))) fails :overflow
+}
+
+test "the precise results are fitted with their correlations, and listed by id" {
+  var three = [reading("c", 2.0, 1.0), reading("b", 1.0, 100.0), reading("a", 0.0, 1.0)]
+  three[0].paper.correlations["a"] = 0.875
+  whole = average(three)
+  expect whole.scale_factor == 4.0 and whole.scaled_uncertainty == 4.0 * whole.uncertainty
+  expect whole.graded_on == ["a", "c"] and whole.degrees_of_freedom == 1
+}
+
+test "the precise results' factor has to be larger once both are rounded" {
+  // It's 1.414 for the first two, and 1.411 for all three.
+  whole = average([reading("a", -1.0, 1.0), reading("b", 1.0, 1.0), reading("c", 140.8, 100.0)])
+  expect whole.scale_factor == 1.41 and whole.graded_on is none and whole.degrees_of_freedom == 2
+}
+
+test "with one precise result or none, they're all graded" {
+  one = average([reading("a", 0.0, 1.0), reading("b", 300.0, 100.0)])
+  expect one.scale_factor == 3.0 and one.graded_on is none
+
+  // Their errors nearly cancel, which puts the cutoff at 0.3.
+  var opposed = measured([0.0, 6.0])
+  opposed[1].paper.correlations["0"] = -0.99
+  expect average(opposed).scale_factor == 3.01 and average(opposed).graded_on is none
 }
