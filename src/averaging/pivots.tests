@@ -1,4 +1,6 @@
-import ./averaging { Name, Uncertainty, Value, review }
+import random
+import ./averaging { Name, Report, Uncertainty, Value, review }
+import ./model { random_measurements, random_policy }
 import ./samples { paper, published_only }
 
 fn measured(id: Str, value: Value, uncertainty: Uncertainty, shares: [Name] = []) -> Measurement {
@@ -68,4 +70,61 @@ test "a wild or overwhelming result leaves no trace when it's retracted" {
 
   // χ² is 25 / 13 for the other two.
   expect named_in(three) is [named] and named.id == "a" and named.scale_factor_without == 1.39
+}
+
+// The slow model can't follow numbers like these, where round-off and overflow decide.
+fn make_extreme(edit measurement: Measurement, edit rng: random.Rng) {
+  if rng.chance(0.1) { measurement.value *= 10.0.powi(rng.between(0, 305)) }
+  if rng.chance(0.2) {
+    part = 1.7 * 10.0.powi(if rng.chance(0.2) { 308 } else { rng.between(-323, 308) })
+    measurement.paper.uncertainties = [part, part]
+  }
+
+  for _, edit coefficient in measurement.paper.correlations {
+    if rng.chance(0.1) { coefficient = 1.0 - 1e-9 * rng.float() }
+  }
+}
+
+fn band_of(report: Report) -> Band { report.average?.band else :ungraded }
+
+// Returns how many of the resubmissions were refused.
+fn compare_with_resubmitting(edit rng: random.Rng) -> Int {
+  var measurements = random_measurements(edit rng), refused = 0
+  for edit measurement in measurements { make_extreme(edit measurement, edit rng) }
+  policy = random_policy(edit rng)
+  report = review(measurements, policy) catch _ { return 0 }
+  pivotal = report.average?.pivotal else []
+  for at, measurement in measurements {
+    named = pivotal.first_where(each => each.id == measurement.paper.id)
+    var resubmitted = copy measurements
+    resubmitted[at].paper.status = :retracted
+    again = review(resubmitted, policy) catch _ {
+      expect named is some(found)
+        and found.band_without is none
+        and found.scale_factor_without is none
+      refused += 1
+      continue
+    }
+
+    expect (named is none) == (band_of(again) == band_of(report))
+    if named is some(found) {
+      expect found.band_without == band_of(again)
+      expect found.scale_factor_without == again.average?.scale_factor
+    }
+  }
+
+  refused
+}
+
+test "a result is named exactly when resubmitting says so, however extreme the numbers" (
+  seed: u32,
+) {
+  var rng = random.new(seed)
+  _ = compare_with_resubmitting(edit rng)
+}
+
+test "a thousand fixed submissions agree with their resubmissions, of which many are refused" {
+  var rng = random.new(1), refused = 0
+  for _ in 0..1000 { refused += compare_with_resubmitting(edit rng) }
+  expect refused >= 50
 }
