@@ -78,3 +78,23 @@ for n in [2, 10, 100]:
     for i, each in enumerate(sharing):
         each["correlations"] = {f"m{j}": 0.1 for j in range(i)}
     assert cpu_seconds("sharing it, with correlations", sharing, n) <= allowed
+
+# Every result is retracted in turn, which has to stay under 10 s for 3,000 independent ones. An
+# imprecise one makes each retraction take a second fit.
+n = 3000 * SCALE
+independent = [measurement(i, value=i % 7, uncertainties=[1 if i else 100] * 20) for i in range(n)]
+assert cpu_seconds("independent, with uncertainties in 20 parts", independent, n) < 10 * SCALE ** 2
+
+# And to about a second for any 100, even if half of them each let another in.
+n = 100
+rivals = [measurement(i, value=i % 7, uncertainties=[1 if i > 1 else 1000],
+                      data_sets=[f"run {i}.{k}" for k in range(20)] + ["shared"],
+                      correlations={f"m{j}": 0.3 for j in range(i - i % 2)}) for i in range(n)]
+assert cpu_seconds("correlated with all but a rival", rivals, n // 2) < 1
+
+correlated = [{**each, "correlations": {f"m{j}": 0.3 for j in range(i)}}
+              for i, each in enumerate(rivals)]
+assert cpu_seconds("all correlated", correlated, n) < 1
+
+replacing = [{**each, "replaces": [f"m{j}" for j in range(i)]} for i, each in enumerate(correlated)]
+assert cpu_seconds("each replacing all before it", replacing, 1) < 1

@@ -11,7 +11,8 @@ import ./problems
 import ./retractions { inclusions }
 import ./selection { comes_first, displaces, double_counts, fits_replacements, fits_screen, select }
 import ./summaries {
-  gather_included, is_summary_of, marked, papers_of, prevents_average, summarize,
+  Estimate, estimates_of, gather_included, is_summary_of, marked, papers_of, prevents_average,
+  summarize,
 }
 import ./validation { fit_together, is_slip_in, is_sound, validate }
 import ./verdicts
@@ -47,8 +48,8 @@ pub data Report {
 }
 
 // The measurements that these entries list as included.
-pub spec fn included_in(measurements: [Measurement], entries: [Entry]) -> [read Measurement] {
-  marked(measurements, entries.map(entry => entry.verdict is :included))
+spec fn included_in(measurements: [Measurement], entries: [Entry]) -> [Estimate] {
+  marked(estimates_of(measurements), entries.map(entry => entry.verdict is :included))
 }
 
 pub fn review(measurements: [Measurement], policy: Policy) -> Report fails Problem {
@@ -58,7 +59,10 @@ pub fn review(measurements: [Measurement], policy: Policy) -> Report fails Probl
   claim if succeeds { fit_together(submitted) }
   claim if fails problem {
     (is_slip_in(problem, submitted) and not is_sound(submitted))
-      or prevents_average(problem, marked(measurements, inclusions(select(submitted, policy))))
+      or prevents_average(
+        problem,
+        marked(estimates_of(measurements), inclusions(select(submitted, policy))),
+      )
   }
 
   // Every measurement appears exactly once.
@@ -125,8 +129,10 @@ pub fn review(measurements: [Measurement], policy: Policy) -> Report fails Probl
   all_papers = papers_of(measurements)
   validate(all_papers)
   all_verdicts = select(all_papers, policy)
-  var summary =
-    summarize(gather_included(measurements, inclusions(all_verdicts)), policy.band_limits)
+  var summary = summarize(
+    gather_included(estimates_of(measurements), inclusions(all_verdicts)),
+    policy.band_limits,
+  )
   if edit summary is some(average) {
     average.pivotal = find_pivotal(measurements, policy, all_verdicts, average.band)
   }

@@ -3,7 +3,7 @@ import ./agreement { Band }
 import ./papers { Paper }
 import ./policies { BandLimits, Policy }
 import ./retractions { inclusions, inclusions_without }
-import ./summaries { Measurement, gather_included, papers_of, summarize }
+import ./summaries { Estimate, Measurement, estimates_of, gather_included, papers_of, summarize }
 import ./verdicts { Verdict }
 
 // A measurement, included or not, whose retraction would change the band or leave no average.
@@ -23,13 +23,14 @@ pub fn find_pivotal(
   band: Band,
 ) -> List<Pivotal> {
   papers = papers_of(measurements)
+  estimates = estimates_of(measurements)
   before = inclusions(verdicts)
   var pivotal = List<Pivotal>()
   for at, paper in papers {
     after = inclusions_without(at, papers, policy, verdicts)
     if after == before { continue }
     (band_without, scale_factor_without) =
-      band_and_factor(gather_included(measurements, after), policy.band_limits)
+      band_and_factor(gather_included(estimates, after), policy.band_limits)
     if band_without != band {
       pivotal.push(Pivotal {
         id: paper.id,
@@ -46,7 +47,7 @@ pub fn find_pivotal(
 }
 
 // They're averaged afresh, so that even the round-off is that of a resubmission.
-fn band_and_factor(take included: List<read Measurement>, limits: BandLimits) -> (Band?, F64?) {
+fn band_and_factor(take included: List<Estimate>, limits: BandLimits) -> (Band?, F64?) {
   summary = summarize(included, limits) catch _ { return (none, none) }
   average = summary else return (:ungraded, none)
   (average.band, average.scale_factor)

@@ -9,6 +9,14 @@ import ./problems { Problem }
 pub type Value = F64 where it.is_finite(), "must be finite"
 pub data Measurement { paper: Paper, value: Value }
 
+// A measurement whose uncertainty has been added up once, for the many averages that it enters.
+pub type Estimate {
+  pub readonly paper: read Paper,
+  pub readonly value: Value,
+  pub readonly uncertainty: F64,
+}
+  claim identical(@uncertainty, @paper.total_uncertainty())
+
 pub data Average {
   value: F64,
   uncertainty: F64,
@@ -31,26 +39,40 @@ pub fn papers_of(measurements: [Measurement]) -> List<Paper> {
   measurements.map(measurement => measurement.paper)
 }
 
-// The measurements that `is_included` marks.
-pub spec fn marked(measurements: [Measurement], is_included: [Bool]) -> [read Measurement] {
-  claim result.size <= measurements.size
+pub fn estimates_of(measurements: [Measurement]) -> List<Estimate> {
+  claim result.size == measurements.size
+  claim every at, estimate in result {
+    identical(estimate.paper, measurements[at].paper)
+      and identical(estimate.value, measurements[at].value)
+  }
 
-  last = measurements.size - 1
-  if last < 0 { return [] }
-  before = marked(measurements[..last], is_included)
-  if last < is_included.size and is_included[last] { before + [measurements[last]] } else { before }
+  measurements.map(each => Estimate {
+    paper: each.paper,
+    value: each.value,
+    uncertainty: each.paper.total_uncertainty(),
+  })
 }
 
-pub fn gather_included(measurements: [Measurement], is_included: [Bool]) -> List<read Measurement> {
-  from measurements
-  proved require is_included.size == measurements.size
-  claim identical(result, marked(measurements, is_included))
+// The estimates that `is_included` marks.
+pub spec fn marked(estimates: [Estimate], is_included: [Bool]) -> [Estimate] {
+  claim result.size <= estimates.size
 
-  var included = List<read Measurement>()
-  for at, measurement in measurements {
-    invariant identical(included, marked(measurements[..at], is_included))
+  last = estimates.size - 1
+  if last < 0 { return [] }
+  before = marked(estimates[..last], is_included)
+  if last < is_included.size and is_included[last] { before + [estimates[last]] } else { before }
+}
 
-    if is_included[at] { included.push(measurement) }
+pub fn gather_included(estimates: [Estimate], is_included: [Bool]) -> List<Estimate> {
+  from estimates
+  proved require is_included.size == estimates.size
+  claim identical(result, marked(estimates, is_included))
+
+  var included = List<Estimate>()
+  for at, estimate in estimates {
+    invariant identical(included, marked(estimates[..at], is_included))
+
+    if is_included[at] { included.push(estimate) }
   }
 
   included
@@ -75,12 +97,7 @@ spec fn is_below(scale: F64?, other: F64?) -> Bool {
 }
 
 // It's graded on the precise results exactly when there are two or more, with a larger factor.
-spec fn is_average_of(
-  average: Average,
-  fit: Fit,
-  precise: [read Measurement],
-  limits: BandLimits,
-) -> Bool {
+spec fn is_average_of(average: Average, fit: Fit, precise: [Estimate], limits: BandLimits) -> Bool {
   if precise.size >= 2
       and fit_of(precise) returns own
       and is_below(scale_factor(fit), scale_factor(own)) {
@@ -91,12 +108,12 @@ spec fn is_average_of(
 }
 
 // The average's scale factor isn't below that of these results alone, if they have one.
-spec fn covers_scatter(average: Average, results: [read Measurement]) -> Bool {
+spec fn covers_scatter(average: Average, results: [Estimate]) -> Bool {
   results.size < 2
     or (fit_of(results) returns fit and not is_below(average.scale_factor, scale_factor(fit)))
 }
 
-spec fn summarizes(average: Average, included: [read Measurement], limits: BandLimits) -> Bool {
+spec fn summarizes(average: Average, included: [Estimate], limits: BandLimits) -> Bool {
   included.size > 0
     and fit_of(included) returns fit
     and is_average_of(average, fit, precise_among(included, fit), limits)
@@ -104,11 +121,7 @@ spec fn summarizes(average: Average, included: [read Measurement], limits: BandL
     and covers_scatter(average, precise_among(included, fit))
 }
 
-pub spec fn is_summary_of(
-  summary: Average?,
-  included: [read Measurement],
-  limits: BandLimits,
-) -> Bool {
+pub spec fn is_summary_of(summary: Average?, included: [Estimate], limits: BandLimits) -> Bool {
   opaque
   average = summary else return included.size == 0
   summarizes(average, by_id(included), limits)
@@ -119,19 +132,19 @@ spec fn are_correlated(a: Paper, b: Paper) -> Bool {
 }
 
 // A float can't hold a reading's uncertainty, or a number of their fit.
-spec fn fit_overflows(included: [read Measurement]) -> Bool {
+spec fn fit_overflows(included: [Estimate]) -> Bool {
   included.size > 0 and sample_of(included) returns sample and sample.fit() fails
 }
 
 // A float can't hold these results' own fit, or `fit`'s uncertainty once their factor scales it.
-spec fn grading_overflows(results: [read Measurement], fit: Fit) -> Bool {
+spec fn grading_overflows(results: [Estimate], fit: Fit) -> Bool {
   results.size >= 2
     and (fit_overflows(results)
       or (fit_of(results) returns own
         and not scaled_uncertainty(fit.uncertainty, scale_factor(own)).is_finite()))
 }
 
-spec fn overflows(included: [read Measurement]) -> Bool {
+spec fn overflows(included: [Estimate]) -> Bool {
   included.size > 0
     and (fit_overflows(included)
       or (fit_of(included) returns fit
@@ -139,14 +152,14 @@ spec fn overflows(included: [read Measurement]) -> Bool {
           or grading_overflows(precise_among(included, fit), fit))))
 }
 
-spec fn is_correlated_in(id: Str, included: [read Measurement]) -> Bool {
+spec fn is_correlated_in(id: Str, included: [Estimate]) -> Bool {
   any a in included {
     a.paper.id == id and any b in included { are_correlated(a.paper, b.paper) }
   }
 }
 
 // Whether `problem` has grounds in these measurements' numbers.
-pub spec fn prevents_average(problem: Problem, included: [read Measurement]) -> Bool {
+pub spec fn prevents_average(problem: Problem, included: [Estimate]) -> Bool {
   opaque
   match problem {
     :impossible_correlations(id) => is_correlated_in(id, included)
@@ -157,7 +170,7 @@ pub spec fn prevents_average(problem: Problem, included: [read Measurement]) -> 
 
 // Returns none if there's nothing to average. It leaves `pivotal` empty, since that depends on the
 // excluded measurements too.
-pub fn summarize(take included: List<read Measurement>, limits: BandLimits) -> Average? {
+pub fn summarize(take included: List<Estimate>, limits: BandLimits) -> Average? {
   claim if succeeds { is_summary_of(result, old included, limits) }
   claim if fails problem { prevents_average(problem, old included) }
   claim if succeeds {
@@ -183,14 +196,14 @@ pub fn summarize(take included: List<read Measurement>, limits: BandLimits) -> A
 }
 
 // In a fixed order, even the round-off is the same however they were submitted.
-fn by_id(take measurements: List<read Measurement>) -> List<read Measurement> {
+fn by_id(take measurements: List<Estimate>) -> List<Estimate> {
   claim is_permutation(result, old measurements) and result.size == (old measurements).size
 
   measurements.sort_by(measurement => measurement.paper.id[..])
   measurements
 }
 
-fn sample_of(included: [read Measurement]) -> Sample {
+fn sample_of(included: [Estimate]) -> Sample {
   require included.size > 0
   claim if succeeds {
     result.readings.size == included.size and every at, reading in result.readings {
@@ -208,7 +221,7 @@ fn sample_of(included: [read Measurement]) -> Sample {
   correlated = correlated_ids(included)
   readings = included.map(each => Reading {
     value: each.value,
-    uncertainty: each.paper.total_uncertainty(),
+    uncertainty: each.uncertainty,
     is_independent: not correlated.has(each.paper.id),
   })
 
@@ -216,7 +229,7 @@ fn sample_of(included: [read Measurement]) -> Sample {
 }
 
 // The ids on either side of each correlation that isn't 0.
-fn correlated_ids(included: [read Measurement]) -> Set<Text> {
+fn correlated_ids(included: [Estimate]) -> Set<Text> {
   var ids = Set<Text>()
   for each in included {
     for other, coefficient in each.paper.correlations {
@@ -230,7 +243,7 @@ fn correlated_ids(included: [read Measurement]) -> Set<Text> {
   ids
 }
 
-fn fit_of(included: [read Measurement]) -> Fit {
+fn fit_of(included: [Estimate]) -> Fit {
   require included.size > 0
 
   sample_of(included).fit() catch error {
@@ -241,13 +254,13 @@ fn fit_of(included: [read Measurement]) -> Fit {
   }
 }
 
-fn precise_among(included: [read Measurement], fit: Fit) -> List<read Measurement> {
-  included.filter(each => is_precise(each.paper.total_uncertainty(), fit))
+fn precise_among(included: [Estimate], fit: Fit) -> List<Estimate> {
+  included.filter(each => is_precise(each.uncertainty, fit))
 }
 
-fn ids_of(included: [read Measurement]) -> List<Text> { included.map(each => Text(each.paper.id)) }
+fn ids_of(included: [Estimate]) -> List<Text> { included.map(each => Text(each.paper.id)) }
 
-fn average_of(included: [read Measurement], limits: BandLimits) -> Average {
+fn average_of(included: [Estimate], limits: BandLimits) -> Average {
   claim if fails :overflow { overflows(included) }
   claim if succeeds {
     summarizes(result, included, limits)
