@@ -12,7 +12,7 @@ import ./retractions { inclusions }
 import ./selection { comes_first, displaces, double_counts, fits_replacements, fits_screen, select }
 import ./summaries {
   Estimate, estimates_of, gather_included, is_summary_of, marked, papers_of, prevents_average,
-  summarize,
+  same_are_marked, summarize,
 }
 import ./validation { fit_together, is_slip_in, is_sound, validate }
 import ./verdicts
@@ -142,6 +142,7 @@ pub fn review(measurements: [Measurement], policy: Policy) -> Report fails Probl
     verdict: all_verdicts[at],
   })
 
+  prove entries.map(entry => entry.verdict is :included) == inclusions(all_verdicts)
   Report { entries, average: summary }
 }
 
@@ -172,19 +173,17 @@ pub proof fn excluded_values_change_nothing(a: [Measurement], b: [Measurement], 
   }
 
   values_decide_nothing(a, b, policy)
-  if review(a, policy) returns first { same_are_included(a, b, first.entries) }
+  if review(a, policy) returns first {
+    same_are_marked(
+      estimates_of(a),
+      estimates_of(b),
+      first.entries.map(entry => entry.verdict is :included),
+    )
+  }
 }
 
 spec fn differ_only_if_excluded(a: [Measurement], b: [Measurement], entries: [Entry]) -> Bool {
   a.size == b.size and a.size <= entries.size and every at in 0..a.size {
     entries[at].verdict is :excluded(_) or identical(a[at], b[at])
   }
-}
-
-proof fn same_are_included(a: [Measurement], b: [Measurement], entries: [Entry]) {
-  claim if differ_only_if_excluded(a, b, entries) {
-    identical(included_in(a, entries), included_in(b, entries))
-  }
-
-  if a.size > 0 and b.size > 0 { same_are_included(a[..a.size - 1], b[..b.size - 1], entries) }
 }

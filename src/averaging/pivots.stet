@@ -3,7 +3,9 @@ import ./agreement { Band }
 import ./papers { Paper }
 import ./policies { BandLimits, Policy }
 import ./retractions { inclusions, inclusions_without }
+import ./selection { select }
 import ./summaries { Estimate, Measurement, estimates_of, gather_included, papers_of, summarize }
+import ./validation { has_distinct_ids }
 import ./verdicts { Verdict }
 
 // A measurement, included or not, whose retraction would change the band or leave no average.
@@ -22,6 +24,9 @@ pub fn find_pivotal(
   verdicts: [Verdict],
   band: Band,
 ) -> List<Pivotal> {
+  proved require has_distinct_ids(papers_of(measurements))
+  proved require verdicts == select(papers_of(measurements), policy)
+
   papers = papers_of(measurements)
   estimates = estimates_of(measurements)
   before = inclusions(verdicts)

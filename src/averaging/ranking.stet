@@ -100,6 +100,13 @@ proof fn standing_follows_preferences(a: Paper, b: Paper, policy: Policy) {
   claim (standing(a, policy) <= standing(b, policy)) == outranks(a, b, policy)
 }
 
+pub proof fn only_one_outranks(a: Paper, b: Paper, policy: Policy) {
+  claim if outranks(a, b, policy) and outranks(b, a, policy) { a.id == b.id }
+
+  standing_follows_preferences(a, b, policy)
+  standing_follows_preferences(b, a, policy)
+}
+
 // Returns the first preference that tells two papers apart, or none if only their ids do.
 pub fn deciding_preference(a: Paper, b: Paper, policy: Policy) -> Preference? {
   claim outranks(a, b, policy) == wins_by(a, b, policy, result)

@@ -1,8 +1,22 @@
 // Works out which papers would be included if one of them were retracted.
 import ./papers { Paper }
 import ./policies { Policy }
+import ./ranking { best_first, is_ranked, only_one_outranks, outranks }
+import ./replacements { chains_join, replaces, same_replacements }
+import ./screening { is_acceptable }
 import ./selection { select }
+import ./validation { has_distinct_ids }
 import ./verdicts { Verdict }
+
+part proofs/retractions
+
+// These are the same papers, except that the one `at` this position is retracted.
+pub spec fn is_retraction(retracted: [Paper], papers: [Paper], at: Size) -> Bool {
+  at < papers.size
+    and retracted.size == papers.size
+    and identical(retracted[at], Paper { ..papers[at], status: :retracted })
+    and every other in 0..papers.size { other == at or identical(retracted[other], papers[other]) }
+}
 
 // For each paper, whether it's included.
 pub fn inclusions(verdicts: [Verdict]) -> List<Bool> {
@@ -11,6 +25,8 @@ pub fn inclusions(verdicts: [Verdict]) -> List<Bool> {
 
 // The paper stays in the submission, so that replacements still pass through it.
 pub fn retract(at: Size, take papers: List<Paper>) -> List<Paper> {
+  claim is_retraction(result, old papers, at)
+
   papers[at].status = :retracted
   papers
 }
@@ -23,8 +39,21 @@ pub fn inclusions_without(
   policy: Policy,
   verdicts: [Verdict],
 ) -> List<Bool> {
+  proved require at < papers.size, has_distinct_ids(papers), verdicts == select(papers, policy)
+  claim result.size == papers.size
+  claim if select(retract(at, papers), policy) returns again { result == inclusions(again) }
+
   if may_keep_others_out(at, papers, verdicts) {
     return inclusions(select(retract(at, papers), policy))
+  }
+
+  proof if select(retract(at, papers), policy) returns again {
+    order = best_first(papers, policy)
+    prove every place, other in order {
+      (again[other] is :included) == (other != at and verdicts[other] is :included)
+    } by {
+      others_stay_included(place, order, at, papers, retract(at, papers), policy)
+    }
   }
 
   // Choosing again for each of thousands of independent papers would take minutes.
@@ -33,11 +62,12 @@ pub fn inclusions_without(
   included
 }
 
-// A reason that doesn't name a paper still holds without it. And whatever a superseded paper
-// replaces, its successor replaces too.
+// A reason that doesn't name a paper still holds without it. And if another paper supersedes it,
+// that one replaces whatever it does.
 fn may_keep_others_out(at: Size, papers: [Paper], verdicts: [Verdict]) -> Bool {
-  verdicts[at] is not :excluded(:superseded(_))
-    and verdicts.any(verdict => blames(verdict, papers[at].id))
+  id = papers[at].id
+  if verdicts[at] is :excluded(:superseded(successor)) and successor != id { return false }
+  verdicts.any(verdict => blames(verdict, id))
 }
 
 fn blames(verdict: Verdict, id: Str) -> Bool {

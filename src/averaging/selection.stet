@@ -76,6 +76,9 @@ pub fn select(papers: [Paper], policy: Policy) -> List<Verdict> {
     }
   }
 
+  // Proofs about the verdicts may go through the papers in this order.
+  claim best_first(papers, policy) returns _
+
   var verdicts = judge_eligibility(papers, policy)
   resolve_overlaps(papers, policy, edit verdicts)
   verdicts

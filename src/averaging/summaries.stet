@@ -63,6 +63,18 @@ pub spec fn marked(estimates: [Estimate], is_included: [Bool]) -> [Estimate] {
   if last < is_included.size and is_included[last] { before + [estimates[last]] } else { before }
 }
 
+pub proof fn same_are_marked(a: [Estimate], b: [Estimate], is_included: [Bool]) {
+  claim if a.size == b.size
+      and a.size <= is_included.size
+      and every at in 0..a.size { not is_included[at] or identical(a[at], b[at]) } {
+    identical(marked(a, is_included), marked(b, is_included))
+  }
+
+  if a.size > 0 and b.size > 0 {
+    same_are_marked(a[..a.size - 1], b[..b.size - 1], is_included)
+  }
+}
+
 pub fn gather_included(estimates: [Estimate], is_included: [Bool]) -> List<Estimate> {
   from estimates
   proved require is_included.size == estimates.size

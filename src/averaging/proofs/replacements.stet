@@ -84,3 +84,80 @@ proof fn circle_returns(ids: [Text], at: Int, papers: [Paper]) {
 
   if at + 1 < ids.size { circle_returns(ids, at + 1, papers) }
 }
+
+pub proof fn chains_join(later: Str, middle: Str, earlier: Str, papers: [Paper]) {
+  claim if replaces(later, middle, papers) and replaces(middle, earlier, papers) {
+    replaces(later, earlier, papers)
+  }
+
+  prove every first: Steps, second: Steps {
+    if replaces_through(later, middle, papers, first.count)
+        and replaces_through(middle, earlier, papers, second.count) {
+      replaces(later, earlier, papers)
+    }
+  } by {
+    chains_add_up(later, middle, earlier, papers, first.count, second.count)
+    chain_counts(later, earlier, papers, Steps {
+      count: max(first.count, 0) + max(second.count, 0) + 1,
+    })
+  }
+}
+
+proof fn chains_add_up(
+  later: Str,
+  middle: Str,
+  earlier: Str,
+  papers: [Paper],
+  first: Int,
+  second: Int,
+) {
+  require replaces_through(later, middle, papers, first)
+  require replaces_through(middle, earlier, papers, second)
+  claim replaces_through(later, earlier, papers, max(first, 0) + max(second, 0) + 1)
+  decreases first
+
+  if first > 0 {
+    prove every next in papers {
+      if replaces_through(next.id, middle, papers, first - 1) {
+        replaces_through(next.id, earlier, papers, first + max(second, 0))
+      }
+    } by {
+      chains_add_up(next.id, middle, earlier, papers, first - 1, second)
+    }
+  }
+}
+
+spec fn state_same_replacements(a: [Paper], b: [Paper]) -> Bool {
+  a.size == b.size
+    and every at in 0..a.size { a[at].id == b[at].id and a[at].replaces == b[at].replaces }
+}
+
+// Chains don't depend on the status of the papers along them.
+pub proof fn same_replacements(a: [Paper], b: [Paper]) {
+  require state_same_replacements(a, b)
+  claim every later: Text, earlier: Text {
+    replaces(later, earlier, a) == replaces(later, earlier, b)
+  }
+
+  prove every later: Text, earlier: Text, steps: Steps {
+    replaces_through(later, earlier, a, steps.count)
+      == replaces_through(later, earlier, b, steps.count)
+  } by {
+    same_chains(later, earlier, a, b, steps.count)
+  }
+}
+
+proof fn same_chains(later: Str, earlier: Str, a: [Paper], b: [Paper], between: Int) {
+  require state_same_replacements(a, b)
+  claim replaces_through(later, earlier, a, between) == replaces_through(later, earlier, b, between)
+  decreases between
+
+  if between > 0 {
+    prove every middle in a {
+      replaces_through(middle.id, earlier, a, between - 1)
+        == replaces_through(middle.id, earlier, b, between - 1)
+    } by {
+      same_chains(middle.id, earlier, a, b, between - 1)
+    }
+  }
+}
