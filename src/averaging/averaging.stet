@@ -5,10 +5,12 @@ pub module
 
 import ./agreement
 import ./papers
-import ./pivots { find_pivotal }
+import ./pivots {
+  are_only_in, band_of, find_pivotal, is_outcome, is_without, keeps_band, names_pivotal,
+}
 import ./policies
 import ./problems
-import ./retractions { inclusions }
+import ./retractions { inclusions, is_retraction, retract }
 import ./selection { comes_first, displaces, double_counts, fits_replacements, fits_screen, select }
 import ./summaries {
   Estimate, estimates_of, gather_included, is_summary_of, marked, papers_of, prevents_average,
@@ -47,9 +49,13 @@ pub data Report {
   average: Average?,     // This is none if nothing was included.
 }
 
+spec fn listed_as_included(entries: [Entry]) -> [Bool] {
+  entries.map(entry => entry.verdict is :included)
+}
+
 // The measurements that these entries list as included.
 spec fn included_in(measurements: [Measurement], entries: [Entry]) -> [Estimate] {
-  marked(estimates_of(measurements), entries.map(entry => entry.verdict is :included))
+  marked(estimates_of(measurements), listed_as_included(entries))
 }
 
 pub fn review(measurements: [Measurement], policy: Policy) -> Report fails Problem {
@@ -63,6 +69,13 @@ pub fn review(measurements: [Measurement], policy: Policy) -> Report fails Probl
         problem,
         marked(estimates_of(measurements), inclusions(select(submitted, policy))),
       )
+  }
+
+  claim if fails :overflow | :impossible_correlations(_) {
+    summarize(
+      marked(estimates_of(measurements), inclusions(select(submitted, policy))),
+      policy.band_limits,
+    ) fails
   }
 
   // Every measurement appears exactly once.
@@ -121,6 +134,19 @@ pub fn review(measurements: [Measurement], policy: Policy) -> Report fails Probl
       and differ_only_in_who_is_named(result.average, summary)
   }
 
+  // What this means to a reviewer is in `named_as_resubmitting_shows`.
+  claim if succeeds and result.average is some(average) {
+    names_pivotal(
+      average.pivotal,
+      measurements.size,
+      submitted,
+      estimates_of(measurements),
+      policy,
+      listed_as_included(result.entries),
+      average.band,
+    )
+  }
+
   // The verdicts follow from the papers alone.
   claim if succeeds {
     every at, entry in result.entries { entry.verdict == select(submitted, policy)[at] }
@@ -129,12 +155,10 @@ pub fn review(measurements: [Measurement], policy: Policy) -> Report fails Probl
   all_papers = papers_of(measurements)
   validate(all_papers)
   all_verdicts = select(all_papers, policy)
-  var summary = summarize(
-    gather_included(estimates_of(measurements), inclusions(all_verdicts)),
-    policy.band_limits,
-  )
+  estimates = estimates_of(measurements)
+  var summary = summarize(gather_included(estimates, inclusions(all_verdicts)), policy.band_limits)
   if edit summary is some(average) {
-    average.pivotal = find_pivotal(measurements, policy, all_verdicts, average.band)
+    average.pivotal = find_pivotal(all_papers, estimates, policy, all_verdicts, average.band)
   }
 
   entries = List.filled_by(all_papers.size, at => Entry {
@@ -142,7 +166,7 @@ pub fn review(measurements: [Measurement], policy: Policy) -> Report fails Probl
     verdict: all_verdicts[at],
   })
 
-  prove entries.map(entry => entry.verdict is :included) == inclusions(all_verdicts)
+  prove listed_as_included(entries) == inclusions(all_verdicts)
   Report { entries, average: summary }
 }
 
@@ -174,11 +198,7 @@ pub proof fn excluded_values_change_nothing(a: [Measurement], b: [Measurement], 
 
   values_decide_nothing(a, b, policy)
   if review(a, policy) returns first {
-    same_are_marked(
-      estimates_of(a),
-      estimates_of(b),
-      first.entries.map(entry => entry.verdict is :included),
-    )
+    same_are_marked(estimates_of(a), estimates_of(b), listed_as_included(first.entries))
   }
 }
 
@@ -186,4 +206,94 @@ spec fn differ_only_if_excluded(a: [Measurement], b: [Measurement], entries: [En
   a.size == b.size and a.size <= entries.size and every at in 0..a.size {
     entries[at].verdict is :excluded(_) or identical(a[at], b[at])
   }
+}
+
+// A result is named exactly when resubmitting with it retracted gives another band, or numbers that
+// can't be averaged. And what's said of it is what the resubmission gives.
+pub proof fn named_as_resubmitting_shows(
+  a: [Measurement],
+  b: [Measurement],
+  at: Size,
+  policy: Policy,
+) {
+  spec id = a[at].paper.id
+
+  require is_retraction(papers_of(b), papers_of(a), at)
+  require every i in 0..a.size { identical(a[i].value, b[i].value) }
+  require select(papers_of(b), policy) returns _  // which `review(b, policy)` calls
+
+  claim if review(a, policy) returns first
+      and first.average is some(average)
+      and review(b, policy) returns second {
+    (any named in average.pivotal { named.id == id }) == (band_of(second.average) != average.band)
+      and every named in average.pivotal {
+        if named.id == id { tells_difference(named, first, second, papers_of(a), at) }
+      }
+  }
+
+  claim if review(a, policy) returns first
+      and first.average is some(average)
+      and review(b, policy) fails :overflow | :impossible_correlations(_) {
+    any named in average.pivotal {
+      named.id == id and named.band_without is none and named.scale_factor_without is none
+    }
+  }
+
+  after = inclusions(select(papers_of(b), policy))
+  rest = marked(estimates_of(a), after)
+  prove identical(retract(at, papers_of(a)), papers_of(b))
+  prove select(retract(at, papers_of(a)), policy) returns _
+  prove not after[at]
+  same_are_marked(estimates_of(a), estimates_of(b), after)
+  prove identical(rest, marked(estimates_of(b), after))
+  if review(b, policy) returns second {
+    prove listed_as_included(second.entries) == after
+    prove summarize(rest, policy.band_limits) returns summary
+      and differ_only_in_who_is_named(second.average, summary)
+    prove is_outcome(
+      band_of(second.average),
+      second.average?.scale_factor,
+      rest,
+      policy.band_limits,
+    )
+  }
+
+  if review(a, policy) returns first and first.average is some(average) {
+    prove every named in average.pivotal {
+      if named.id == id {
+        is_without(
+          named,
+          at,
+          papers_of(a),
+          estimates_of(a),
+          policy,
+          listed_as_included(first.entries),
+        )
+      }
+    }
+
+    prove every named in average.pivotal {
+      if named.id == id {
+        is_outcome(named.band_without, named.scale_factor_without, rest, policy.band_limits)
+      }
+    }
+
+    prove keeps_band(average.band, at, papers_of(a), estimates_of(a), policy)
+      or any named in average.pivotal { named.id == id }
+  }
+}
+
+spec fn tells_difference(
+  named: Pivotal,
+  first: Report,
+  second: Report,
+  submitted: [Paper],
+  at: Size,
+) -> Bool {
+  before = listed_as_included(first.entries)
+  after = listed_as_included(second.entries)
+  named.band_without == band_of(second.average)
+    and identical(named.scale_factor_without, second.average?.scale_factor)
+    and are_only_in(named.lets_in, after, before, submitted, at)
+    and are_only_in(named.pushes_out, before, after, submitted, at)
 }

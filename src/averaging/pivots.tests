@@ -1,5 +1,5 @@
 import random
-import ./averaging { Name, Report, Uncertainty, Value, review }
+import ./averaging { Measurement, Name, Report, Uncertainty, Value, review }
 import ./model { random_measurements, random_policy }
 import ./samples { paper, published_only }
 
