@@ -257,6 +257,9 @@ fn correlated_ids(included: [Estimate]) -> Set<Text> {
 
 fn fit_of(included: [Estimate]) -> Fit {
   require included.size > 0
+  claim if succeeds {
+    sample_of(included) returns sample and sample.fit() returns fit and identical(result, fit)
+  }
 
   sample_of(included).fit() catch error {
     match error {

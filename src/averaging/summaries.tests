@@ -150,3 +150,11 @@ test "with one precise result or none, they're all graded" {
   opposed[1].paper.correlations["0"] = -0.99
   expect average(opposed).scale_factor == 3.01 and average(opposed).graded_on is none
 }
+
+test "an uncertainty that overflows only once the precise results' factor scales it is refused" {
+  var three = [reading("a", 0.0, 1e300), reading("b", 2e307, 1e300), reading("c", 1e307, 1e303)]
+  three[1].paper.correlations["a"] = 0.99
+  expect average(three).graded_on == ["a", "b"]
+  three[1].value = 3e307
+  expect average(three) fails :overflow
+}
