@@ -32,6 +32,10 @@ papers are made up.
 band, 1 for a refused submission, 2 for a wrong option or an unreadable file, and 3 for lost output.
 A closed pipe ends it quietly with 141.
 
+In JSON, the average's `pivotal` lists the named results. Each has its `id`, `lets_in` and
+`pushes_out`, and a `band_without` and a `scale_factor_without` if there are any. The average has
+`graded_on`, the precise results' sorted ids, only if their scale factor is the larger.
+
 ## A submission
 It has a `policy`, a list of `measurements`, and optionally a `unit` to print.
 
@@ -57,17 +61,30 @@ replacements, correlations that are contradictory or total, numbers that overflo
 differ only in case, spaces, dashes, minus signs, underscores, invisible characters or typographic
 forms, such as ligatures and superscripts.
 
+**Give each data set one name.** Any other difference makes it other data, so papers on "Run II" and
+"Run 2" are both averaged, as if they didn't overlap.
+
 ## How it decides
 1. **Screen.** A paper needs an accepted status and assumptions, an uncertainty and a data set.
 2. **Replacements.** It's superseded if one that passed the screen replaces it, even through others.
 3. **Overlaps.** The rest are taken in order of preference. One is excluded if it shares a data set
    with one that's already in, and their correlation isn't supplied.
 4. **Average.** Generalized least squares, which is inverse-variance weighting if nothing is correlated.
-5. **Band.** The scale factor is √(χ² / (N − 1)), to two places. It's `consistent` up to the first
-   limit, `strained` up to the second, and `discrepant` above. One result is `ungraded`. If the factor
-   is above 1, the uncertainty is also given multiplied by it.
+5. **Scale factor.** It's √(χ² / (N − 1)), to two places. The *precise* results are those whose
+   uncertainty is at most 3·√N times the average's, which is the Particle Data Group's cutoff. Two or
+   more of them also get a fit of their own. If its factor is larger, the report gives that factor,
+   with its χ² and degrees of freedom, and says so, as in `among the 2 most precise`.
+6. **Band.** It's `consistent` up to the first limit, `strained` up to the second, and `discrepant`
+   above. One result is `ungraded`. If the factor is above 1, the uncertainty is also given
+   multiplied by it.
+7. **Who decides it.** Each measurement, even an excluded one, is named if resubmitting with it
+   `retracted` would give another band, or `no average`. Its line lists those that its retraction
+   `lets in`, and the others that it `pushes out`.
 
-NOTES.md has the open questions and the finer rules.
+Results just inside the cutoff can still dilute a disagreement. 10 ± 3 and 20 ± 5 are `strained`, but
+`consistent` beside 12 ± 15 and 13 ± 15.
+
+NOTES.md has the finer rules.
 
 ## The library
 Add it with `stet add PATH/src/averaging you/averaging`. `review` returns a `Report`, or fails with a
@@ -100,22 +117,23 @@ fn main() {
 | An included result passes the screen, and a reason from the screen is true. | Which of several true reasons is given |
 | A result that passes the screen is superseded exactly when one that passes it too replaces it, directly or through others. The reason names such a paper. | That the paper named is the nearest |
 | One that loses an overlap does share that data set, with no correlation, with the included result named. That's the most preferred included result that it conflicts with. It's better by the preference named, and ties on those before it. If none is named, they all tie and its id comes first. | Adding up an uncertainty's parts, and rounding the total to 12 digits |
-| There's an average exactly when something is included. It gives the fit of the included values and uncertainties, each once, and an excluded value can't change it. | The fit's arithmetic, and that each correlation reaches it |
+| There's an average exactly when something is included. It gives the fit of the included values and uncertainties, each once, and an excluded value can't change it or its band. | The fit's arithmetic, and that each correlation reaches it |
 | The average's uncertainty is never 0, and no included result's is infinite. | That's checked on every call, and the submission is refused if not. |
 | The band is what the policy's limits give the scale factor, and is ungraded just for one result. A larger factor never gets a better band. | Working out the scale factor and the scaled uncertainty |
-| A result is named as deciding the band exactly when the fit without it gets another band, by the policy's limits. Its own value and uncertainty have no part in that fit. | That this fit equals a fresh one of the others |
+| The scale factor is never below that of all the included results, nor that of the precise ones. The factor, χ² and the degrees of freedom are the precise ones' exactly when their factor is strictly larger. | Which results are precise, and listing their ids |
+| If there's an average, a result is named exactly when resubmitting with it retracted gives another band, or numbers that can't be averaged. Its band and factor are the resubmission's, or none if that has no average. Those that it lets in and pushes out are the others whose inclusion changes. | That the lists are sorted, with no repeats. That if nothing is included, a retraction lets nothing in. |
 | A submission that gets a report has no repeated or unknown id, no correlation of a paper with itself, no two different correlations for one pair, and no two spellings of a data set. One that's refused for any of those really has it. | Which names count as two spellings |
 | A submission that has none of those, and no circle of replacements, gets a report unless its numbers can't be averaged. Then either a float can't hold an included result's uncertainty, or a number of the average or of the fit without one result, or else the result that's blamed is included and is correlated with one that is. | That ordinary numbers don't overflow, and which correlations are possible. The proof would allow refusing any that isn't 0. |
 
 **Only tested:**
 - Against a slow model, on random submissions with random band limits and with correlations of any
   strength: which reason and which replacement is named, the ranking by uncertainty, the average, its
-  uncertainties, χ², the scale factor with and without each result, and which correlations are
-  possible.
+  uncertainties, χ², which results are precise, the scale factor with and without each result, the
+  order of each list, and which correlations are possible.
 - On random submissions: that their order changes nothing, and that one with slips is refused exactly
   when it's unsound. Nothing proves that every circle of replacements is found.
-- Against known answers: that the unit doesn't change how a scale factor is rounded, and that total
-  correlations are refused, whatever the ids.
+- Against known answers: that the unit doesn't change how a scale factor is rounded or what ties with
+  the cutoff, and that total correlations are refused, whatever the ids.
 - Over Unicode's spaces, dashes, invisible characters and typographic forms: which spellings look alike.
 - By examples: overflow, reading JSON, and each sentence of the text report and of a refusal.
   Nothing is proved of the command.
@@ -124,6 +142,17 @@ fn main() {
 results are finite, and that a circle of replacements really is one, before a submission is refused
 for it.
 
-3,000 independent results, or 300 that are all correlated, take under a second. Time grows with the
-square of the first number, and the cube of the second. Results that are each correlated with just
-one common result can cost as much as if all were: 1,000 of those take about 2 s.
+## Speed
+Any 100 measurements of ordinary size take about a tenth of a second at most, and a second if each
+lists 1,000 data sets. Each retraction gets a fresh average, so a large submission whose results
+overlap or correlate can take hundreds of times longer than it did when a result was only dropped
+from the fit.
+
+| Submission | Before | Now | Twice as many take |
+|-|-|-|-|
+| 3,000 independent | 0.2 s | 0.5 s | 4 times as long |
+| 2,000, half of which replace the other half | 0.02 s | 3 s | 8 times |
+| 2,000, each overlapping the next | 0.03 s | 8 s | 8 times |
+| 2,000, correlated in pairs | 0.1 s | 33 s | 8 times |
+| 300, all correlated | 0.05 s | 2 s | 16 times |
+| 1,000, each correlated with one common result | 1.4 s | 210 s | 16 times |
