@@ -19,6 +19,8 @@ import ./summaries {
 import ./validation { fit_together, is_slip_in, is_sound, validate }
 import ./verdicts
 
+part proofs/averaging
+
 // What a reviewer supplies.
 pub type Measurement = summaries.Measurement
 pub type Value = summaries.Value
@@ -239,48 +241,9 @@ pub proof fn named_as_resubmitting_shows(
     }
   }
 
-  after = inclusions(select(papers_of(b), policy))
-  rest = marked(estimates_of(a), after)
   prove identical(retract(at, papers_of(a)), papers_of(b))
-  prove select(retract(at, papers_of(a)), policy) returns _
-  prove not after[at]
-  same_are_marked(estimates_of(a), estimates_of(b), after)
-  prove identical(rest, marked(estimates_of(b), after))
-  if review(b, policy) returns second {
-    prove listed_as_included(second.entries) == after
-    prove summarize(rest, policy.band_limits) returns summary
-      and differ_only_in_who_is_named(second.average, summary)
-    prove is_outcome(
-      band_of(second.average),
-      second.average?.scale_factor,
-      rest,
-      policy.band_limits,
-    )
-  }
-
-  if review(a, policy) returns first and first.average is some(average) {
-    prove every named in average.pivotal {
-      if named.id == id {
-        is_without(
-          named,
-          at,
-          papers_of(a),
-          estimates_of(a),
-          policy,
-          listed_as_included(first.entries),
-        )
-      }
-    }
-
-    prove every named in average.pivotal {
-      if named.id == id {
-        is_outcome(named.band_without, named.scale_factor_without, rest, policy.band_limits)
-      }
-    }
-
-    prove keeps_band(average.band, at, papers_of(a), estimates_of(a), policy)
-      or any named in average.pivotal { named.id == id }
-  }
+  resubmission_averages_rest(a, b, at, policy)
+  report_describes_rest(a, at, policy)
 }
 
 spec fn tells_difference(

@@ -277,6 +277,7 @@ fn ids_of(included: [Estimate]) -> List<Text> { included.map(each => Text(each.p
 
 fn average_of(included: [Estimate], limits: BandLimits) -> Average {
   claim if fails :overflow { overflows(included) }
+  claim if fails :impossible_correlations(id) { is_correlated_in(id, included) }
   claim if succeeds {
     summarizes(result, included, limits)
       and result.scaled_uncertainty.is_finite()
