@@ -4,16 +4,22 @@
 None.
 
 ## Rules that must always hold
-1. No two included results share a data set, unless their correlation is supplied.
+1. No two included results share a data set, unless their correlation is supplied. A common source
+   doesn't count as one.
 2. A result is never excluded merely for disagreeing with the others.
 3. Every submitted measurement appears exactly once, as included or as excluded with a true reason.
 4. Nothing is included that the policy refuses, or that an acceptable result replaces.
 5. The average and its band come from the included results alone, with their correlations.
 6. A result is named exactly when resubmitting with it retracted gives another band, or numbers that
    can't be averaged. A submission with nothing included counts as `ungraded`.
-7. The order in which measurements are submitted changes no verdict and no number.
+7. The order in which measurements are submitted, or their sources written, changes no verdict and
+   no number.
 8. The scale factor is never below that of all the included results, nor that of the precise ones.
 9. An excluded result's value may change who is named, but never a verdict, the average or its band.
+10. To within round-off, the weights add up to 1 and give the average, and the parts of the breakdown
+    add in quadrature to its unscaled uncertainty.
+11. A source that every included result carries at the same size is never averaged away: the
+    average's uncertainty isn't below it, to within round-off.
 
 ## Other rules
 - A measurement gets one reason, the first that applies: its status, an assumption, no uncertainty,
@@ -31,12 +37,16 @@ None.
   "K beam", until one is renamed. But "Run.2" or "Run II" beside "Run 2" counts as other data, and so
   does a look-alike letter from another alphabet. A placeholder such as "-" or "n/a" names a data set.
 - A data set doesn't contain another. A paper that uses several periods has to list each of them.
+- A source may be named "unshared". Its line differs from the last by its count of results.
 - A correlation of 0 counts as supplied. A correlation doesn't save a superseded result.
 - A total correlation among the included results refuses the submission, as when a combination is
   submitted beside its inputs, with their exact correlations.
 - Correlations are only tested for contradiction among the included results. They count as total
   when the others leave any result less than a billionth of its variance to itself. The one blamed
-  is the first, by id, at which that happens among it and those before it.
+  is the first, by id, at which that happens among it and those before it, whether to the supplied
+  coefficients alone or to the combined correlations.
+- A coefficient with a result that has no uncertainty of its own adds nothing to their covariance.
+  It still counts as supplied, and can still be contradictory or total.
 - A strong correlation can put the average outside the range of the values, as least squares does.
 - A scale factor that's halfway between two hundredths, to within a millionth, rounds up. The rounded
   factor is what's graded, so a limit of 0.999 acts as 0.99.
@@ -48,3 +58,5 @@ None.
   uncertainty that overflows, there's `no average without it`, since resubmitting would be refused.
 - The text report shows at least two digits of an uncertainty, and the value to the same place. With
   an exponent, a value has no more digits than a float holds, and a null result is `0e-27 ± 1.1e-26`.
+- The tenth that a part of the breakdown is written beside is that of the uncertainty as it's shown
+  to two digits. So beside ± 0.99 a part always has three places.
