@@ -30,6 +30,7 @@ pub type Year = papers.Year
 pub type Status = papers.Status
 pub type Uncertainty = papers.Uncertainty
 pub type Coefficient = papers.Coefficient
+pub type Shift = papers.Shift
 pub type Policy = policies.Policy
 pub type AcceptedStatuses = policies.AcceptedStatuses
 pub type Preference = policies.Preference

@@ -4,7 +4,7 @@ import ./whitening { Whitener }
 pub data Reading {
   value: F64,
   uncertainty: F64,
-  is_independent: Bool = false,  // It's known to be correlated with no other.
+  is_independent: Bool = false,  // It's known to be correlated with no earlier one.
 }
 
 pub data Fit { value: F64, uncertainty: F64, chi_squared: F64, count: Size }
@@ -15,7 +15,7 @@ pub type FitError =
 
 pub type Sample { pub readonly readings: List<Reading>, whitener: Whitener } where readings.size > 0
 
-// `correlation` is given the positions of two different readings.
+// `correlation` is given the position of a reading, and then that of an earlier one.
 pub fn Sample.new(take readings: List<Reading>, correlation: fn(Size, Size) -> F64) -> Sample {
   require readings.size > 0
   claim if succeeds { identical(result.readings, old readings) }

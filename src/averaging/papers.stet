@@ -7,6 +7,9 @@ pub type Year = Int where 1000 <= it <= 9999
 pub type Uncertainty = F64 where it.is_finite() and it >= 0.0, "must be finite, and 0 or more"
 pub type Coefficient = F64 where -1.0 <= it <= 1.0, "must be from -1 to 1"
 
+// How far a value moves when a source of uncertainty rises by one standard deviation.
+pub type Shift = F64 where it.is_finite(), "must be finite"
+
 pub type Status = published | accepted | preprint | conference | retracted
 
 pub data Paper {
@@ -17,15 +20,31 @@ pub data Paper {
   data_sets: List<Name>,
   assumptions: List<Name> = [],
   replaces: List<Name> = [],                     // ids of earlier measurements
-  correlations: Map<Text, Coefficient> = Map(),  // by the other measurement's id
+  correlations: Map<Text, Coefficient> = Map(),  // of own uncertainties, by the other's id
+
+  // These are by their source's name, and come on top of `uncertainties`. A size of 0 means that
+  // the source isn't carried.
+  shared_uncertainties: Map<Name, Shift> = Map(),
 }
 
-// Adds the parts in quadrature.
-pub fn Paper.total_uncertainty(self) -> F64 {
+// Adds the parts that aren't shared, in quadrature.
+pub fn Paper.own_uncertainty(self) -> F64 {
   var total = 0.0
   for part in @uncertainties { total = total.hypot(part) }
   total
 }
+
+// Adds the shared parts too. They're sorted, so that their order can't change the round-off.
+pub fn Paper.total_uncertainty(self) -> F64 {
+  var total = @own_uncertainty()
+  for size in @shared_uncertainties.values().sorted_by(size => size.abs()) {
+    total = total.hypot(size)
+  }
+
+  total
+}
+
+pub fn Paper.carries_a_source(self) -> Bool { @shared_uncertainties.any((_, size) => size != 0.0) }
 
 // Rounds an uncertainty to the significant digits that count when it's compared with another.
 pub fn to_12_digits(uncertainty: F64) -> F64 {

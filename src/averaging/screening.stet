@@ -3,10 +3,15 @@ import ./papers { Paper }
 import ./policies { Policy }
 import ./verdicts { Reason }
 
+spec fn has_uncertainty(paper: Paper) -> Bool {
+  (any part in paper.uncertainties { part > 0.0 })
+    or any _, size in paper.shared_uncertainties { size != 0.0 }
+}
+
 pub spec fn is_acceptable(paper: Paper, policy: Policy) -> Bool {
   policy.accepted_statuses.has(paper.status)
     and (every assumption in paper.assumptions { policy.accepted_assumptions.has(assumption) })
-    and (any part in paper.uncertainties { part > 0.0 })
+    and has_uncertainty(paper)
     and paper.data_sets.size > 0
 }
 
@@ -17,7 +22,7 @@ pub spec fn fails_screen_for(paper: Paper, policy: Policy, reason: Reason) -> Bo
       status == paper.status and not policy.accepted_statuses.has(status)
     :assumption_not_accepted(assumption) =>
       paper.assumptions.has(assumption) and not policy.accepted_assumptions.has(assumption)
-    :no_uncertainty => not any part in paper.uncertainties { part > 0.0 }
+    :no_uncertainty => not has_uncertainty(paper)
     :no_data_set => paper.data_sets.size == 0
     :superseded(_) | :overlaps(_) => false
   }
@@ -36,7 +41,9 @@ pub fn screen(paper: Paper, policy: Policy) -> Reason? {
     }
   }
 
-  if not paper.uncertainties.any(part => part > 0.0) { return :no_uncertainty }
+  if not paper.uncertainties.any(part => part > 0.0) and not paper.carries_a_source() {
+    return :no_uncertainty
+  }
 
   // Without a data set, there's no telling what the paper overlaps.
   if paper.data_sets.is_empty() { return :no_data_set }

@@ -21,3 +21,11 @@ test "a paper needs an uncertainty above zero, and a data set" {
   expect screen(Paper { ..paper("a"), uncertainties: [0.0, 0.1] }, policy) is none
   expect screen(Paper { ..paper("a"), data_sets: [] }, policy) == :no_data_set
 }
+
+test "a source that's carried counts as an uncertainty, whatever its sign" {
+  var bare = Paper { ..paper("a"), uncertainties: [] }
+  bare.shared_uncertainties["beam"] = each(0.0, -0.0)
+  expect screen(bare, published_only()) == :no_uncertainty
+  bare.shared_uncertainties["model"] = each(1.0, -5e-324)
+  expect screen(bare, published_only()) is none
+}

@@ -60,3 +60,10 @@ test "a paper stays superseded when its replacement loses an overlap" {
   expect select([using("a", 3.0, ["x"]), update, using("c", 1.0, ["y"])], published_only())
     == [:excluded(:superseded("b")), less_precise_than("c", "y"), :included]
 }
+
+test "a common source doesn't let both papers in, and the smaller total wins" {
+  var papers = [using("a", 1.0, ["x"]), using("b", 3.0, ["x"])]
+  papers[0].shared_uncertainties["beam"] = each(4.0, -4.0)
+  papers[1].shared_uncertainties["beam"] = 1.0
+  expect select(papers, published_only()) == [less_precise_than("b", "x"), :included]
+}

@@ -1,10 +1,11 @@
 // Averages the included measurements, and grades their agreement.
 import ./agreement { Band, grade, is_precise, scale_factor, scaled_uncertainty, scatters_more }
-import ./fitting { Fit, Reading, Sample }
+import ./fitting { Fit, FitError, Reading, Sample }
 import ./papers { Paper }
 import ./pivots { Pivotal }
 import ./policies { BandLimits }
 import ./problems { Problem }
+import ./sources { Sharing, share_a_source }
 
 pub type Value = F64 where it.is_finite(), "must be finite"
 pub data Measurement { paper: Paper, value: Value }
@@ -165,8 +166,10 @@ spec fn overflows(included: [Estimate]) -> Bool {
 }
 
 spec fn is_correlated_in(id: Str, included: [Estimate]) -> Bool {
-  any a in included {
-    a.paper.id == id and any b in included { are_correlated(a.paper, b.paper) }
+  any i, a in included {
+    a.paper.id == id and any j, b in included {
+      are_correlated(a.paper, b.paper) or (i != j and share_a_source(a.paper, b.paper))
+    }
   }
 }
 
@@ -215,29 +218,73 @@ fn by_id(take measurements: List<Estimate>) -> List<Estimate> {
   measurements
 }
 
+spec fn are_readings_of(readings: [Reading], included: [Estimate]) -> Bool {
+  readings.size == included.size and every at, reading in readings {
+    identical(reading.value, F64(included[at].value))
+      and identical(reading.uncertainty, included[at].paper.total_uncertainty())
+  }
+}
+
+// Fails at the first result where the supplied coefficients alone, or the combined correlations,
+// are impossible.
 fn sample_of(included: [Estimate]) -> Sample {
   require included.size > 0
-  claim if succeeds {
-    result.readings.size == included.size and every at, reading in result.readings {
-      identical(reading.value, F64(included[at].value))
-        and identical(reading.uncertainty, included[at].paper.total_uncertainty())
-    }
+  claim if succeeds { are_readings_of(result.readings, included) }
+  claim if fails error {
+    error is :impossible_correlations(at)
+      and at < included.size
+      and is_correlated_in(included[at].paper.id, included)
   }
 
+  if not included.any(each => each.paper.carries_a_source()) { return supplied_sample(included) }
+  _ = supplied_sample(included) catch :impossible_correlations(at) {
+    _ = combined_sample(included[..at])  // This may fail at an earlier result.
+    fail FitError.impossible_correlations(at)
+  }
+
+  combined_sample(included)
+}
+
+// The sample whose correlations are the supplied coefficients alone.
+fn supplied_sample(included: [Estimate]) -> Sample {
+  require included.size > 0
+  claim if succeeds { are_readings_of(result.readings, included) }
   claim if fails error {
     error is :impossible_correlations(at)
       and at < included.size
       and any other in included { are_correlated(included[at].paper, other.paper) }
   }
 
+  Sample.new(readings_of(included), (a, b) => coefficient_between(included[a], included[b]))
+}
+
+fn combined_sample(included: [Estimate]) -> Sample {
+  require included.size > 0
+
+  sharing = Sharing.among(included)
+  var readings = readings_of(included)
+  for at, edit reading in readings {
+    if sharing.links_to_earlier(at) { reading.is_independent = false }
+  }
+
+  Sample.new(
+    readings,
+    (a, b) => sharing.combined(a, b, coefficient_between(included[a], included[b])),
+  )
+}
+
+fn coefficient_between(a: Estimate, b: Estimate) -> F64 {
+  a.paper.correlation_with(b.paper) else 0.0
+}
+
+// Marks a reading as independent if no supplied coefficient says otherwise.
+fn readings_of(included: [Estimate]) -> List<Reading> {
   correlated = correlated_ids(included)
-  readings = included.map(each => Reading {
+  included.map(each => Reading {
     value: each.value,
     uncertainty: each.uncertainty,
     is_independent: not correlated.has(each.paper.id),
   })
-
-  Sample.new(readings, (a, b) => included[a].paper.correlation_with(included[b].paper) else 0.0)
 }
 
 // The ids on either side of each correlation that isn't 0.
