@@ -1,8 +1,8 @@
 // Compares whole reviews of random submissions with a slow model, which calls none of the library.
 import random
 import ./averaging {
-  Average, Band, BandLimits, Measurement, Paper, Pivotal, Policy, Preference, Reason, Status,
-  Verdict, review,
+  Average, Band, BandLimits, Measurement, Paper, Pivotal, Policy, Preference, Reason, Report,
+  Status, Verdict, review,
 }
 
 // Everything comes from a few choices, so that ties, overlaps and chains are common.
@@ -52,6 +52,18 @@ fn strengthen_correlations(edit measurements: List<Measurement>, edit rng: rando
   }
 }
 
+// Whole sizes keep ties common. Some are 0, and some papers have no other uncertainty.
+pub fn add_sources(edit measurements: List<Measurement>, edit rng: random.Rng) {
+  names: List<Text> = ["beam", "model", "Recoil", "run 1"]
+  for edit measurement in measurements {
+    if rng.chance(0.15) { measurement.paper.uncertainties = [] }
+    for name in rng.sample(names, rng.below(5)) {
+      size = rng.between(-3, 5) * if rng.chance(0.1) { 8 } else { 1 }
+      measurement.paper.shared_uncertainties[name] = F64(size)
+    }
+  }
+}
+
 pub fn random_policy(edit rng: random.Rng) -> Policy {
   statuses: List<Status> = [:published, :accepted, :preprint, :conference]
   consistent = rng.between(30, 200)
@@ -67,7 +79,9 @@ pub fn random_policy(edit rng: random.Rng) -> Policy {
   }
 }
 
-fn variance(paper: Paper) -> F64 { paper.uncertainties.sum(part => part * part) }
+fn own_variance(paper: Paper) -> F64 { paper.uncertainties.sum(part => part * part) }
+
+fn variance(paper: Paper) -> F64 { covariance(paper, paper) }
 
 // Every reason that the screen has to refuse the paper, in the order that NOTES.md gives.
 fn objections(paper: Paper, policy: Policy) -> List<Reason> {
@@ -163,10 +177,18 @@ fn expect_true_verdict(paper: Paper, verdict: Verdict, papers: [Paper], policy: 
   }
 }
 
-fn covariance(a: Paper, b: Paper) -> F64 {
-  if a.id == b.id { return variance(a) }
+fn own_covariance(a: Paper, b: Paper) -> F64 {
+  if a.id == b.id { return own_variance(a) }
   coefficient: F64 = a.correlations.get(b.id) else b.correlations.get(a.id) else 0.0
-  coefficient * (variance(a) * variance(b)).sqrt()
+  coefficient * (own_variance(a) * own_variance(b)).sqrt()
+}
+
+fn size_of(source: Str, paper: Paper) -> F64 { paper.shared_uncertainties.get(source) else 0.0 }
+
+fn covariance(a: Paper, b: Paper) -> F64 {
+  var total = own_covariance(a, b)
+  for source, size in a.shared_uncertainties { total += size * size_of(source, b) }
+  total
 }
 
 // Adds up a[i] * b[j] * (the inverse covariance)[i][j], by Gauss-Jordan elimination.
@@ -197,13 +219,23 @@ fn own_share(measurements: [Measurement]) -> F64 {
 }
 
 // Whether the others leave any of these results less than a billionth of its variance.
-fn has_total_correlations(measurements: [Measurement]) -> Bool {
+fn leave_one_nothing(measurements: [Measurement]) -> Bool {
   for at, measurement in measurements {
     others = measurements[..at] + measurements[at + 1..]
     if own_share(others + [measurement]) < 1e-9 { return true }
   }
 
   false
+}
+
+// Without sources, and with uncertainties of 1, the covariances are the supplied coefficients.
+fn has_total_correlations(measurements: [Measurement]) -> Bool {
+  bare = measurements.map(m => Measurement {
+    paper: Paper { ..m.paper, uncertainties: [1.0], shared_uncertainties: Map() },
+    value: m.value,
+  })
+
+  leave_one_nothing(measurements) or leave_one_nothing(bare)
 }
 
 // Returns the mean, its uncertainty and χ².
@@ -363,7 +395,11 @@ test "of a thousand fixed submissions with imprecise results, many are graded wi
 fn try_strong_correlations(edit rng: random.Rng) -> Bool {
   var measurements = random_measurements(edit rng)
   strengthen_correlations(edit measurements, edit rng)
-  policy = random_policy(edit rng)
+  try_any_correlations(measurements, random_policy(edit rng))
+}
+
+// Returns whether the submission got a report.
+fn try_any_correlations(measurements: [Measurement], policy: Policy) -> Bool {
   papers = measurements.map(m => m.paper)
   included =
     measurements.filter(m => is_included(m.paper, papers, policy)).sorted_by(m => m.paper.id[..])
@@ -396,6 +432,28 @@ test "of a thousand fixed submissions with strong correlations, some go each way
   expect 50 <= refused <= 500
 }
 
+// Returns whether the submission got a report.
+fn try_sources(edit rng: random.Rng) -> Bool {
+  var measurements = random_measurements(edit rng)
+  add_sources(edit measurements, edit rng)
+  if rng.chance(0.5) { strengthen_correlations(edit measurements, edit rng) }
+  try_any_correlations(measurements, random_policy(edit rng))
+}
+
+test "a review with shared sources matches the model" (seed: u32) {
+  var rng = random.new(seed)
+  _ = try_sources(edit rng)
+}
+
+test "of a thousand fixed submissions with shared sources, most are averaged and some refused" {
+  var rng = random.new(5), refused = 0
+  for _ in 0..1000 {
+    if not try_sources(edit rng) { refused += 1 }
+  }
+
+  expect 20 <= refused <= 200
+}
+
 test "the order of submission changes no verdict and no number" (seed: u32) {
   var rng = random.new(seed)
   var measurements = random_measurements(edit rng)
@@ -405,6 +463,34 @@ test "the order of submission changes no verdict and no number" (seed: u32) {
   after = review(measurements, policy)
   expect after.average == before.average
   expect after.entries.sorted_by(e => e.id[..]) == before.entries.sorted_by(e => e.id[..])
+}
+
+// Returns none if the submission is refused.
+fn report_by_id(measurements: [Measurement], policy: Policy) -> Report? {
+  var report = review(measurements, policy) catch _ { return none }
+  report.entries.sort_by(entry => entry.id[..])
+  report
+}
+
+test "nor does the order in which sources are written, or one of size 0" (seed: u32) {
+  var rng = random.new(seed)
+  var measurements = random_measurements(edit rng)
+  add_sources(edit measurements, edit rng)
+  for edit measurement in measurements {
+    for _, edit size in measurement.paper.shared_uncertainties { size *= rng.float() }
+  }
+
+  policy = random_policy(edit rng)
+  before = report_by_id(measurements, policy)
+  rng.shuffle(edit measurements)
+  for edit measurement in measurements {
+    var sizes = measurement.paper.shared_uncertainties.into_list()
+    sizes.push(("lattice", 0.0))
+    rng.shuffle(edit sizes)
+    measurement.paper.shared_uncertainties = Map.of_pairs(sizes)
+  }
+
+  expect report_by_id(measurements, policy) == before
 }
 
 test "the random submissions reach every band and every kind of verdict" {

@@ -1,6 +1,6 @@
 import random
 import ./averaging { Measurement, Name, Report, Uncertainty, Value, review }
-import ./model { random_measurements, random_policy }
+import ./model { add_sources, random_measurements, random_policy }
 import ./samples { paper, published_only }
 
 fn measured(id: Str, value: Value, uncertainty: Uncertainty, shares: [Name] = []) -> Measurement {
@@ -80,6 +80,10 @@ fn make_extreme(edit measurement: Measurement, edit rng: random.Rng) {
     measurement.paper.uncertainties = [part, part]
   }
 
+  for _, edit size in measurement.paper.shared_uncertainties {
+    if rng.chance(0.1) { size *= 10.0.powi(rng.between(-323, 306)) }
+  }
+
   for _, edit coefficient in measurement.paper.correlations {
     if rng.chance(0.1) { coefficient = 1.0 - 1e-9 * rng.float() }
   }
@@ -88,8 +92,9 @@ fn make_extreme(edit measurement: Measurement, edit rng: random.Rng) {
 fn band_of(report: Report) -> Band { report.average?.band else :ungraded }
 
 // Returns how many of the resubmissions were refused.
-fn compare_with_resubmitting(edit rng: random.Rng) -> Int {
+fn compare_with_resubmitting(edit rng: random.Rng, has_sources: Bool = false) -> Int {
   var measurements = random_measurements(edit rng), refused = 0
+  if has_sources { add_sources(edit measurements, edit rng) }
   for edit measurement in measurements { make_extreme(edit measurement, edit rng) }
   policy = random_policy(edit rng)
   report = review(measurements, policy) catch _ { return 0 }
@@ -120,11 +125,20 @@ test "a result is named exactly when resubmitting says so, however extreme the n
   seed: u32,
 ) {
   var rng = random.new(seed)
-  _ = compare_with_resubmitting(edit rng)
+  _ = compare_with_resubmitting(edit rng, has_sources: each(false, true))
 }
 
 test "a thousand fixed submissions agree with their resubmissions, of which many are refused" {
   var rng = random.new(1), refused = 0
   for _ in 0..1000 { refused += compare_with_resubmitting(edit rng) }
+  expect refused >= 50
+}
+
+test "so do two thousand with shared sources" {
+  var rng = random.new(1), refused = 0
+  for _ in 0..2000 {
+    refused += compare_with_resubmitting(edit rng, has_sources: true)
+  }
+
   expect refused >= 50
 }
