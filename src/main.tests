@@ -328,3 +328,42 @@ test "the band without a result has its own cutoff" with scenarios {
       d: strained without it (scale factor 1.71)
     """)
 }
+
+// Like `listing`, with these members in its `shared_uncertainties`.
+fn sharing(id: Str, value: F64, own: F64, sizes: Str, more: Str = "") -> Text {
+  listing(id, value, own, ["data {id}"], `, "shared_uncertainties": {` + sizes + "}" + more)
+}
+
+fn expect_refusal(input: Str, message: Str) {
+  with_tool(() => {
+    outcome = run_command("", input: input)
+    expect outcome.exit_code == 1 and outcome.stdout.is_empty()
+    expect outcome.stderr.contains(message)
+  })
+}
+
+test "a source needs a name that's given once, and a finite size" with scenarios {
+  (sizes, message) = each(
+    (`" ": 0`, "can't be blank"),
+    (`"beam": 0, "beam": 0`, "appears twice"),
+    (`"beam": "NaN"`, "must be finite"),
+  )
+  expect_refusal(submission_of([sharing("a", 10.0, 1.0, sizes)]), message)
+}
+
+test "two spellings of a source are refused, even if one is in a preprint" with scenarios {
+  input = submission_of([
+    sharing("a", 10.0, 1.0, `"beam energy": 1`),
+    sharing("b", 11.0, 1.0, `"Beam-Energy": 1`).replace("published", "preprint"),
+  ])
+  expect_refusal(input, "the sources 'beam energy' and 'Beam-Energy' look like two spellings")
+}
+
+test "a common source doesn't hide contradictory coefficients" with scenarios {
+  input = submission_of([
+    sharing("a", 10.0, 1.0, `"beam": 5`, `, "correlations": {"b": -0.9, "c": -0.9}`),
+    sharing("b", 11.0, 1.0, `"beam": 5`, `, "correlations": {"c": -0.9}`),
+    sharing("c", 12.0, 1.0, `"beam": 5`),
+  ])
+  expect_refusal(input, "'c' with other included results are contradictory or total")
+}

@@ -6,7 +6,8 @@ pub type Problem =
   | correlated_with_itself(id: Text)
   | conflicting_correlations(a: Text, b: Text)
   | replacement_cycle(ids: List<Text>)
-  | two_spellings(a: Text, b: Text)
+  | two_spellings(a: Text, b: Text)  // of a data set
+  | two_source_spellings(a: Text, b: Text)
   | impossible_correlations(id: Text)
   | overflow
 
@@ -20,6 +21,8 @@ Problem is Shown {
         "'{a}' and '{b}' give different correlations with each other"
       :replacement_cycle(ids) => "replacements form a circle through '{ids.join("', '")}'"
       :two_spellings(a, b) => "the data sets '{a}' and '{b}' look like two spellings of one name"
+      :two_source_spellings(a, b) =>
+        "the sources '{a}' and '{b}' look like two spellings of one name"
       :impossible_correlations(id) =>
         "the correlations of '{id}' with other included results are contradictory or total"
       :overflow => "the numbers are too large, too small or too far apart to average"

@@ -12,3 +12,6 @@ test message {
 
 expect message(:impossible_correlations("a"))
   == "the correlations of 'a' with other included results are contradictory or total"
+
+expect message(:two_source_spellings("beam energy", "Beam-Energy"))
+  == "the sources 'beam energy' and 'Beam-Energy' look like two spellings of one name"

@@ -8,11 +8,15 @@ fn disturb(edit measurements: List<Measurement>, edit rng: random.Rng) {
   other = rng.choice(measurements) else return
   id = if rng.chance(0.15) { "stranger" } else { other.paper.id }
   edit paper = measurements[rng.below(measurements.size)].paper
-  match rng.below(5) {
+  match rng.below(6) {
     0 => paper.id = id
     1 => paper.replaces.push(id)
     2 => paper.correlations[id] = 0.01
     3 => paper.correlations[id] = other.paper.correlations.get(paper.id) else 0.0
+    4 => for _ in 0..2 {
+      name = "{if rng.chance(0.5) { "run " } else { "RUN_" }}{rng.below(2)}"
+      paper.shared_uncertainties[name] = 0.0
+    }
     else => paper.data_sets.push("Run-{rng.below(12)}")
   }
 }
@@ -48,6 +52,13 @@ fn slips(papers: [Paper]) -> List<Problem> {
   for a in names {
     for b in names {
       if a != b and a[4..] == b[4..] { found.push(:two_spellings(a, b)) }
+    }
+  }
+
+  sources = papers.flat_map(paper => paper.shared_uncertainties.keys())
+  for a in sources {
+    for b in sources {
+      if a != b and a[4..] == b[4..] { found.push(:two_source_spellings(a, b)) }
     }
   }
 
@@ -92,4 +103,5 @@ test "a thousand fixed submissions reach each kind of slip, and many are still s
   expect problems.any(p => p is :conflicting_correlations(_, _))
   expect problems.any(p => p is :replacement_cycle(ids) and ids.size > 2)
   expect problems.any(p => p is :two_spellings(_, _))
+  expect problems.any(p => p is :two_source_spellings(_, _))
 }

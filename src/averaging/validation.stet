@@ -35,6 +35,12 @@ spec fn is_data_set(name: Str, papers: [Paper]) -> Bool {
   }
 }
 
+spec fn is_source(name: Str, papers: [Paper]) -> Bool {
+  any paper in papers {
+    any given, _ in paper.shared_uncertainties { given == name }
+  }
+}
+
 spec fn look_alike(a: Str, b: Str) -> Bool { a != b and spelling_key(a) == spelling_key(b) }
 
 spec fn has_one_spelling_each(papers: [Paper]) -> Bool {
@@ -47,11 +53,22 @@ spec fn has_one_spelling_each(papers: [Paper]) -> Bool {
   }
 }
 
+spec fn sources_have_one_spelling(papers: [Paper]) -> Bool {
+  every a in papers {
+    every b in papers {
+      every ours, _ in a.shared_uncertainties {
+        every theirs, _ in b.shared_uncertainties { not look_alike(ours, theirs) }
+      }
+    }
+  }
+}
+
 // Apart from any circle of replacements, these papers make sense together.
 pub spec fn fit_together(papers: [Paper]) -> Bool {
   has_distinct_ids(papers)
     and (every paper in papers { has_sound_references(paper, papers) })
     and has_one_spelling_each(papers)
+    and sources_have_one_spelling(papers)
 }
 
 pub spec fn is_sound(papers: [Paper]) -> Bool {
@@ -76,6 +93,8 @@ pub spec fn is_slip_in(problem: Problem, papers: [Paper]) -> Bool {
     }
     :replacement_cycle(ids) => is_circle(ids, papers)
     :two_spellings(a, b) => is_data_set(a, papers) and is_data_set(b, papers) and look_alike(a, b)
+    :two_source_spellings(a, b) =>
+      is_source(a, papers) and is_source(b, papers) and look_alike(a, b)
     :impossible_correlations(_) | :overflow => false
   }
 }
@@ -125,25 +144,39 @@ fn check_references(paper: Paper, papers: [Paper], positions: Map<Text, Size>) {
   }
 }
 
-// Data sets are matched by their exact names, so "Run 2" beside "run-2" would hide an overlap.
+// Names are matched exactly, so "Run 2" beside "run-2" would hide an overlap, and two spellings of
+// a source would hide a correlation.
 fn check_spellings(papers: [Paper]) {
-  claim succeeds == has_one_spelling_each(papers)
+  claim succeeds == (has_one_spelling_each(papers) and sources_have_one_spelling(papers))
   claim if fails problem { is_slip_in(problem, papers) }
 
-  var spellings = Map<Text, Text>()
-  for done, paper in papers {
-    invariant are_spellings_in(spellings, papers)
-    invariant every earlier in papers[..done] { are_recorded(earlier.data_sets, spellings) }
+  if find_look_alikes(papers.flat_map(paper => paper.data_sets)) is some((a, b)) {
+    fail Problem.two_spellings(a, b)
+  }
 
-    for at, name in paper.data_sets {
-      invariant are_spellings_in(spellings, papers)
-      invariant every earlier in papers[..done] { are_recorded(earlier.data_sets, spellings) }
-      invariant are_recorded(paper.data_sets[..at], spellings)
+  if find_look_alikes(papers.flat_map(paper => paper.shared_uncertainties.keys())) is some((a, b)) {
+    fail Problem.two_source_spellings(a, b)
+  }
+}
 
-      first = spellings.get_or_insert(spelling_key(name), name)
-      if first != name { fail Problem.two_spellings(first, name) }
+fn find_look_alikes(names: [Name]) -> (Text, Text)? {
+  claim match result {
+    some((a, b)) => is_among(a, names) and is_among(b, names) and look_alike(a, b)
+    none => every a in names {
+      every b in names { not look_alike(a, b) }
     }
   }
+
+  var spellings = Map<Text, Text>()
+  for at, name in names {
+    invariant are_spellings_in(spellings, names)
+    invariant are_recorded(names[..at], spellings)
+
+    first = spellings.get_or_insert(spelling_key(name), name)
+    if first != name { return (first, name) }
+  }
+
+  none
 }
 
 // Text that's pasted from a paper brings ligatures and raised characters, which NFKD makes plain.

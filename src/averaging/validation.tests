@@ -1,5 +1,5 @@
 import ./papers { Coefficient }
-import ./samples { paper }
+import ./samples { carrying, paper }
 
 fn correlated(id: Str, other: Str, coefficient: Coefficient) -> Paper {
   var result = paper(id)
@@ -95,4 +95,17 @@ test "names that differ by a letter, an accent, a digit or another sign are diff
     "Υ(2S)",
   ]
   validate([Paper { ..paper("a"), data_sets: names }])
+}
+
+test "a source has one spelling too, in one paper or two, at any size and with any status" {
+  other = each("Beam-Energy", "beam\u{A0}energy")
+  size = each(0.0, 1.0)
+  var papers = [carrying("a", 0.0, 1.0, [("beam energy", size)]).paper, paper("b")]
+  papers[1].status = :retracted
+  papers[each(0, 1)].shared_uncertainties[other] = size
+  expect validate(papers) fails :two_source_spellings("beam energy", found) and found == other
+}
+
+test "a source's name isn't compared with a data set's" {
+  validate([Paper { ..carrying("a", 0.0, 1.0, [("run-2", 1.0)]).paper, data_sets: ["Run 2"] }])
 }

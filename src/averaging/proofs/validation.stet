@@ -6,8 +6,12 @@ spec fn are_positions_in(positions: Map<Text, Size>, papers: [Paper]) -> Bool {
     and every id, at in positions { at < papers.size and papers[at].id == id }
 }
 
-spec fn are_spellings_in(spellings: Map<Text, Text>, papers: [Paper]) -> Bool {
-  every key, name in spellings { key == spelling_key(name) and is_data_set(name, papers) }
+spec fn is_among(name: Str, names: [Name]) -> Bool {
+  any given in names { given == name }
+}
+
+spec fn are_spellings_in(spellings: Map<Text, Text>, names: [Name]) -> Bool {
+  every key, name in spellings { key == spelling_key(name) and is_among(name, names) }
 }
 
 spec fn are_recorded(names: [Name], spellings: Map<Text, Text>) -> Bool {
