@@ -4,6 +4,7 @@
 pub module
 
 import ./agreement
+import ./breakdowns { break_down }
 import ./papers
 import ./pivots {
   are_only_in, band_of, find_pivotal, is_outcome, is_without, keeps_band, names_pivotal,
@@ -43,13 +44,17 @@ pub type Overlap = verdicts.Overlap
 pub type Average = summaries.Average
 pub type Band = agreement.Band
 pub type Pivotal = pivots.Pivotal
+pub type Breakdown = breakdowns.Breakdown
+pub type Weight = breakdowns.Weight
+pub type SourcePart = breakdowns.SourcePart
 pub type Problem = problems.Problem
 
 pub data Entry { id: Text, verdict: Verdict }
 
 pub data Report {
-  entries: List<Entry>,  // in the order of submission
-  average: Average?,     // This is none if nothing was included.
+  entries: List<Entry>,          // in the order of submission
+  average: Average?,             // This is none if nothing was included.
+  breakdown: Breakdown? = none,  // So is this.
 }
 
 spec fn listed_as_included(entries: [Entry]) -> [Bool] {
@@ -159,9 +164,12 @@ pub fn review(measurements: [Measurement], policy: Policy) -> Report fails Probl
   validate(all_papers)
   all_verdicts = select(all_papers, policy)
   estimates = estimates_of(measurements)
-  var summary = summarize(gather_included(estimates, inclusions(all_verdicts)), policy.band_limits)
+  included = gather_included(estimates, inclusions(all_verdicts))
+  var summary = summarize(included, policy.band_limits)
+  var breakdown: Breakdown? = none
   if edit summary is some(average) {
     average.pivotal = find_pivotal(all_papers, estimates, policy, all_verdicts, average.band)
+    breakdown = break_down(included, average.uncertainty)
   }
 
   entries = List.filled_by(all_papers.size, at => Entry {
@@ -170,7 +178,7 @@ pub fn review(measurements: [Measurement], policy: Policy) -> Report fails Probl
   })
 
   prove listed_as_included(entries) == inclusions(all_verdicts)
-  Report { entries, average: summary }
+  Report { entries, average: summary, breakdown }
 }
 
 spec fn differ_only_in_who_is_named(a: Average?, b: Average?) -> Bool {

@@ -9,6 +9,15 @@ pub data Reading {
 
 pub data Fit { value: F64, uncertainty: F64, chi_squared: F64, count: Size }
 
+// How a fit's value depends on one reading's.
+pub data Influence {
+  weight: F64,
+
+  // The weight, with each of the two values in units of its uncertainty. Unlike a weight times an
+  // uncertainty, this can't overflow.
+  leverage: F64,
+}
+
 pub type FitError =
   | impossible_correlations(at: Size)  // between this reading and those before it
   | overflow
@@ -55,10 +64,14 @@ fn Sample.is_in_range(self, fit: Fit) -> Bool {
     and fit.chi_squared.is_finite()
 }
 
+// Everything is measured from the most precise reading, in units of its uncertainty. That keeps the
+// digits of values that agree to many places, and keeps tiny units from underflowing.
+fn Sample.origin(self) -> Reading {
+  @readings.min_by(reading => reading.uncertainty) else panic("there's a reading")
+}
+
 fn Sample.solve(self) -> Fit {
-  // Everything is measured from the most precise reading, in units of its uncertainty. That keeps
-  // the digits of values that agree to many places, and keeps tiny units from underflowing.
-  origin = @readings.min_by(reading => reading.uncertainty) else panic("there's a reading")
+  origin = @origin()
   slopes = @whitened(reading => origin.uncertainty / reading.uncertainty)
   var pulls = @whitened(reading => (reading.value - origin.value) / reading.uncertainty)
   shift = project_out(slopes, edit pulls)
@@ -69,6 +82,22 @@ fn Sample.solve(self) -> Fit {
     count: @readings.size,
   }
 }
+
+// Returns one for each reading.
+pub fn Sample.influences(self) -> List<Influence> {
+  origin = @origin()
+  ratios = @readings.map(reading => origin.uncertainty / reading.uncertainty)
+  slopes = @whitener.whiten(ratios)
+  precision = dot(slopes, slopes)
+  solved = @whitener.regression_weights(slopes)  // the inverse correlations, times the ratios
+  List.filled_by(solved.size, at => Influence {
+    weight: solved[at] * ratios[at] / precision,
+    leverage: solved[at] / precision.sqrt(),
+  })
+}
+
+// The uncertainty of a sum of errors that have these signed sizes, and the readings' correlations.
+pub fn Sample.uncertainty_of_sum(self, sizes: [F64]) -> F64 { @whitener.uncertainty_of_sum(sizes) }
 
 // Whitens one number from each reading.
 fn Sample.whitened(self, number_of: fn(Reading) -> F64) -> List<F64> {

@@ -1,8 +1,8 @@
 // Compares whole reviews of random submissions with a slow model, which calls none of the library.
 import random
 import ./averaging {
-  Average, Band, BandLimits, Measurement, Paper, Pivotal, Policy, Preference, Reason, Report,
-  Status, Verdict, review,
+  Average, Band, BandLimits, Breakdown, Measurement, Paper, Pivotal, Policy, Preference, Reason,
+  Report, Status, Verdict, review,
 }
 
 // Everything comes from a few choices, so that ties, overlaps and chains are common.
@@ -42,7 +42,7 @@ pub fn random_measurements(edit rng: random.Rng) -> List<Measurement> {
 }
 
 // Gives the correlated pairs coefficients of any strength, which often contradict one another.
-fn strengthen_correlations(edit measurements: List<Measurement>, edit rng: random.Rng) {
+pub fn strengthen_correlations(edit measurements: List<Measurement>, edit rng: random.Rng) {
   for edit measurement in measurements {
     for _, edit coefficient in measurement.paper.correlations {
       strength = if rng.chance(0.2) { 1.0 - 0.1.powi(rng.between(1, 4)) } else { rng.float() }
@@ -290,6 +290,31 @@ fn expect_true_average(
   expect average.band == model_band(included, limits)
 }
 
+fn model_weight(id: Str, included: [Measurement]) -> F64 {
+  ones = included.map(_ => 1.0)
+  only_it = included.map(m => if m.paper.id == id { 1.0 } else { 0.0 })
+  weighted_product(included, only_it, ones) / weighted_product(included, ones, ones)
+}
+
+// `included` is sorted by id.
+fn expect_true_breakdown(breakdown: Breakdown, included: [Measurement], tolerance: F64) {
+  weighted = included.map(m => (m.paper, model_weight(m.paper.id, included)))
+  expect breakdown.weights.map(each => each.id) == ids_of(included)
+  for at, each in breakdown.weights { expect each.weight.is_near(weighted[at].1, tolerance) }
+
+  names = Set.of(included.flat_map(m => m.paper.shared_uncertainties.keys())).keys().sorted()
+  expect breakdown.sources.map(source => source.name)
+    == names.filter(name => included.any(m => size_of(name, m.paper) != 0.0))
+  for source in breakdown.sources {
+    expect source.results == ids_of(included.filter(m => size_of(source.name, m.paper) != 0.0))
+    part = weighted.sum(((paper, weight)) => weight * size_of(source.name, paper))
+    expect source.uncertainty.is_near(part.abs(), tolerance)
+  }
+
+  unshared = weighted.sum(((a, x)) => weighted.sum(((b, y)) => x * y * own_covariance(a, b)))
+  expect breakdown.unshared_uncertainty.is_near(unshared.sqrt(), tolerance)
+}
+
 // These are sorted by id.
 fn model_included(measurements: [Measurement], policy: Policy) -> List<Measurement> {
   papers = measurements.map(m => m.paper)
@@ -344,6 +369,11 @@ fn expect_true_review(measurements: [Measurement], policy: Policy, tolerance: F6
   expect (report.average is none) == included.is_empty()
   if report.average is some(average) {
     expect_true_average(average, included, policy.band_limits, tolerance)
+  }
+
+  expect (report.breakdown is none) == included.is_empty()
+  if report.breakdown is some(breakdown) {
+    expect_true_breakdown(breakdown, included.sorted_by(m => m.paper.id[..]), tolerance)
   }
 
   expect (report.average?.pivotal else []) == model_pivotal(measurements, policy)
@@ -461,7 +491,7 @@ test "the order of submission changes no verdict and no number" (seed: u32) {
   before = review(measurements, policy)
   rng.shuffle(edit measurements)
   after = review(measurements, policy)
-  expect after.average == before.average
+  expect after.average == before.average and after.breakdown == before.breakdown
   expect after.entries.sorted_by(e => e.id[..]) == before.entries.sorted_by(e => e.id[..])
 }
 

@@ -211,7 +211,7 @@ pub fn summarize(take included: List<Estimate>, limits: BandLimits) -> Average? 
 }
 
 // In a fixed order, even the round-off is the same however they were submitted.
-fn by_id(take measurements: List<Estimate>) -> List<Estimate> {
+pub fn by_id(take measurements: List<Estimate>) -> List<Estimate> {
   claim is_permutation(result, old measurements) and result.size == (old measurements).size
 
   measurements.sort_by(measurement => measurement.paper.id[..])
@@ -227,7 +227,7 @@ spec fn are_readings_of(readings: [Reading], included: [Estimate]) -> Bool {
 
 // Fails at the first result where the supplied coefficients alone, or the combined correlations,
 // are impossible.
-fn sample_of(included: [Estimate]) -> Sample {
+pub fn sample_of(included: [Estimate]) -> Sample {
   require included.size > 0
   claim if succeeds { are_readings_of(result.readings, included) }
   claim if fails error {
@@ -246,7 +246,7 @@ fn sample_of(included: [Estimate]) -> Sample {
 }
 
 // The sample whose correlations are the supplied coefficients alone.
-fn supplied_sample(included: [Estimate]) -> Sample {
+pub fn supplied_sample(included: [Estimate]) -> Sample {
   require included.size > 0
   claim if succeeds { are_readings_of(result.readings, included) }
   claim if fails error {

@@ -65,13 +65,28 @@ pub fn Whitener.add_independent(edit self) {
 
 // Returns the weights of the sum of these errors that best predicts a new one, given its whitened
 // correlations with them. It solves by the transposed matrix, as `whiten` does by the matrix.
-fn Whitener.regression_weights(self, take vector: List<F64>) -> List<F64> {
+pub fn Whitener.regression_weights(self, take vector: List<F64>) -> List<F64> {
   for at, row in reverse @rows {
     vector[at] /= row.diagonal
     for term in row.terms { vector[term.column] -= term.factor * vector[at] }
   }
 
   vector
+}
+
+// The standard deviation of the sum of these errors, once each is scaled to the signed size given.
+pub fn Whitener.uncertainty_of_sum(self, sizes: [F64]) -> F64 {
+  require sizes.size == @rows.size
+
+  var independent_parts = List<F64>()
+  for at, row in @rows {
+    independent_parts.push(row.diagonal * sizes[at])
+    for term in row.terms { independent_parts[term.column] += term.factor * sizes[at] }
+  }
+
+  var total = 0.0
+  for part in independent_parts { total = total.hypot(part) }
+  total
 }
 
 // The dot product of two whitened vectors is their product through the inverse of the correlations.

@@ -1,0 +1,50 @@
+// What each result and each source contributes to an average.
+import ./papers { Name }
+import ./sources { own_fraction, sources_of }
+import ./summaries { Estimate, by_id, sample_of, supplied_sample }
+
+// The parts of the uncertainty are unscaled, and add up to it in quadrature.
+pub data Breakdown {
+  weights: List<Weight>,      // one for each included result, sorted by id
+  sources: List<SourcePart>,  // those that an included result carries, sorted by name
+  unshared_uncertainty: F64,  // from the own uncertainties and their correlations
+}
+
+// What a value is multiplied by in the average. A strong correlation can make it negative.
+pub data Weight { id: Text, weight: F64 }
+
+pub data SourcePart {
+  name: Name,
+  uncertainty: F64,
+  results: List<Text>,  // the sorted ids of the included results that carry it
+}
+
+// Breaks down the average that `summarize` gave these results, which has this `uncertainty`.
+pub fn break_down(take included: List<Estimate>, uncertainty: F64) -> Breakdown {
+  results = by_id(included)
+  (sample, supplied) = (sample_of(results), supplied_sample(results)) catch _ {
+    panic("results that were averaged have possible correlations")
+  }
+
+  influences = sample.influences()
+  own_moves =
+    List.filled_by(results.size, at => influences[at].leverage * own_fraction(results[at]))
+  Breakdown {
+    weights: List.filled_by(results.size, at => Weight {
+      id: results[at].paper.id,
+      weight: influences[at].weight,
+    }),
+    sources: sources_of(results).map(source => SourcePart {
+      name: source.name,
+      uncertainty: part_of(
+        uncertainty,
+        source.carriers.sum(carrier => influences[carrier.at].leverage * carrier.fraction),
+      ),
+      results: source.carriers.map(carrier => Text(results[carrier.at].paper.id)),
+    }),
+    unshared_uncertainty: part_of(uncertainty, supplied.uncertainty_of_sum(own_moves)),
+  }
+}
+
+// Only round-off takes a fraction past 1, and a part that's larger than the whole could overflow.
+fn part_of(uncertainty: F64, fraction: F64) -> F64 { uncertainty * min(fraction.abs(), 1.0) }
