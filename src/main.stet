@@ -1,6 +1,7 @@
 // The command: reads a submission, has the library review it, and prints the report.
-import averaging { Average, Entry }
+import averaging { Average, Breakdown, Entry, Report }
 import cli
+import format
 import io
 import json { Json }
 import system
@@ -11,13 +12,17 @@ import ./submissions
 data Options {
   file: cli.File?,  // the submission, as JSON (standard input if there's none)
   json: Bool,       // print the report as JSON, with every digit
+  breakdown: Bool,  // add each result's weight, and each source's part of the uncertainty
 }
 
 Options is cli.Cli { file as "FILE" }
 
 data JsonReport { unit: Text, entries: List<Entry>, average: Average? }
+data DetailedReport { unit: Text, entries: List<Entry>, average: DetailedAverage }
+data DetailedAverage { average: format.Flat<Average>, breakdown: format.Flat<Breakdown> }
 
 JsonReport is Json
+DetailedReport is Json
 
 const refused: u8 = 1
 const unreadable: u8 = 2
@@ -27,6 +32,15 @@ fn report_error(exit_code: u8, message: Str) -> u8 {
   io.report(exit_code, "average: {system.unquoted_line(message)}")
 }
 
+fn report_json(report: Report, unit: Str) -> Text {
+  if report.average is some(average) and report.breakdown is some(breakdown) {
+    detailed = DetailedAverage { average: format.Flat(average), breakdown: format.Flat(breakdown) }
+    return json.encode(DetailedReport { unit, entries: report.entries, average: detailed })
+  }
+
+  json.encode(JsonReport { unit, entries: report.entries, average: report.average })
+}
+
 fn main() -> u8 {
   options = cli.read<Options>("average") catch e { return cli.report(e) }
   source = io.reader_or_stdin(options.file?.path()).read_all() catch e {
@@ -34,13 +48,13 @@ fn main() -> u8 {
   }
 
   submission = submissions.parse(source) catch e { return report_error(refused, "{e}") }
-  report = averaging.review(submission.measurements, submission.policy) catch e {
+  var report = averaging.review(submission.measurements, submission.policy) catch e {
     return report_error(refused, "{e}")
   }
 
+  if not options.breakdown { report.breakdown = none }
   output = if options.json {
-    whole = JsonReport { unit: submission.unit, entries: report.entries, average: report.average }
-    json.pretty(json.encode(whole)) + "\n"
+    json.pretty(report_json(report, submission.unit)) + "\n"
   } else {
     printing.report_text(report, submission.unit)
   }

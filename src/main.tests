@@ -3,6 +3,8 @@ import server/scenarios { CommandResult, run_command, start_command }
 
 const example: Str = embed "../examples/boson.json"
 const example_report: Str = embed "../examples/boson.txt"
+const beam_example: Str = embed "../examples/beam.json"
+const beam_report: Str = embed "../examples/beam.txt"
 
 fn with_tool(scene: fn()) {
   scenarios.run(main, autostart: false, files: [("boson.json", example)], scene)
@@ -64,7 +66,7 @@ test "a slip is refused, and no report is printed" with scenarios {
 }
 
 test "a damaged submission is reviewed or refused, without a panic" (position: u16, byte: u8?) {
-  var input = copy example.bytes
+  var input = copy each(example, beam_example).bytes
   at = Int(position) % input.size
   if byte is some(changed) { input[at] = changed } else { input.truncate(at) }
   submission = submissions.parse(input) catch _ { return }
@@ -100,9 +102,9 @@ fn submission_of(listings: [Text]) -> Text {
   `{"policy": ` + policy + `, "measurements": [` + listings.join(", ") + "]}"
 }
 
-fn expect_report(input: Str, report: Str) {
+fn expect_report(input: Str, report: Str, options: Str = "") {
   with_tool(() => {
-    expect run_command("", input: input) == CommandResult { stdout: report + "\n" }
+    expect run_command(options, input: input) == CommandResult { stdout: report + "\n" }
   })
 }
 
@@ -366,4 +368,183 @@ test "a common source doesn't hide contradictory coefficients" with scenarios {
     sharing("c", 12.0, 1.0, `"beam": 5`),
   ])
   expect_refusal(input, "'c' with other included results are contradictory or total")
+}
+
+test "five results that share a beam energy, with their breakdown and without it" with scenarios {
+  with_tool(() => {
+    expect run_command("--breakdown", input: beam_example) == CommandResult { stdout: beam_report }
+    expect run_command("", input: beam_example).stdout == beam_report.cut_text("\nWeights").0
+  })
+}
+
+test "the breakdown lists just the sources that an included result carries" with scenarios {
+  input = submission_of([
+    sharing("c", 12.0, 2.0, `"model": -2, "beam": 1, "lattice": 0`),
+    sharing("a", 10.0, 1.0, `"model": 2, "beam": 1`),
+    sharing("b", 11.0, 1.0, `"recoil": 1.5, "beam": 0`).replace("[1]", "[1, 2]"),
+    sharing("d", 30.0, 1.0, `"pileup": 1, "beam": 1`).replace("published", "preprint"),
+  ])
+  expect_report(
+    input,
+    """
+      Average: 10.9 ± 1.3
+      Agreement: consistent (scale factor 0.31, χ² 0.19 for 2 degrees of freedom)
+
+      Included (3)
+        c
+        a
+        b
+
+      Excluded (1)
+        d: the policy doesn't accept the status 'preprint'
+
+      Removing one would change the band (0)
+
+      Weights (3)
+        a: 0.441
+        b: 0.228
+        c: 0.331
+
+      Uncertainty by source (4)
+        beam: 0.77 (2 results)
+        model: 0.22 (2 results)
+        recoil: 0.34 (1 result)
+        unshared: 0.94
+      """,
+    options: "--breakdown",
+  )
+}
+
+test "the screen and an overlap go by total uncertainties" with scenarios {
+  input = submission_of([
+    sharing("a", 15.0, 1.0, `"beam": 4`).replace("data a", "run 1"),
+    sharing("b", 11.0, 3.0, `"beam": 1`).replace("data b", "run 1"),
+    sharing("c", 10.0, 0.0, `"beam": 4`).replace("[0]", "[]"),
+  ])
+  expect_report(input, """
+    Average: 10.7 ± 2.8
+    Agreement: consistent (scale factor 0.24, χ² 0.06 for 1 degree of freedom)
+
+    Included (2)
+      b
+      c
+
+    Excluded (1)
+      a: shares 'run 1' with b, which is more precise (no correlation supplied)
+
+    Removing one would change the band (2)
+      b: discrepant without it (scale factor 5.00); lets in a
+      c: ungraded without it
+    """)
+}
+
+test "a coefficient and a source can give a negative weight" with scenarios {
+  input = submission_of([
+    sharing("electrons", 10.0, 1.0, `"beam": 1`, `, "correlations": {"muons": 0.5}`)
+      .replace("data electrons", "run 1"),
+    sharing("muons", 13.0, 2.0, `"beam": 3`).replace("data muons", "run 1"),
+  ])
+  expect_report(
+    input,
+    """
+      Average: 9.1 ± 1.2
+      Scaled: 9.1 ± 1.4
+      Agreement: strained (scale factor 1.13, χ² 1.29 for 1 degree of freedom)
+
+      Included (2)
+        electrons
+        muons
+
+      Excluded (0)
+
+      Removing one would change the band (2)
+        electrons: ungraded without it
+        muons: ungraded without it
+
+      Weights (2)
+        electrons: 1.286
+        muons: -0.286
+
+      Uncertainty by source (2)
+        beam: 0.43 (2 results)
+        unshared: 1.12
+      """,
+    options: "--breakdown",
+  )
+}
+
+test "without sources, the whole uncertainty is unshared" with scenarios {
+  input = submission_of([listing("b", 20.0, 4.0, ["data b"]), listing("a", 10.0, 3.0, ["data a"])])
+  expect_report(
+    input,
+    """
+      Average: 13.6 ± 2.4
+      Scaled: 13.6 ± 4.8
+      Agreement: strained (scale factor 2.00, χ² 4.00 for 1 degree of freedom)
+
+      Included (2)
+        b
+        a
+
+      Excluded (0)
+
+      Removing one would change the band (2)
+        a: ungraded without it
+        b: ungraded without it
+
+      Weights (2)
+        a: 0.640
+        b: 0.360
+
+      Uncertainty by source (1)
+        unshared: 2.40
+      """,
+    options: "--breakdown",
+  )
+}
+
+test "the cutoff for precise results goes by total uncertainties" with scenarios {
+  input = submission_of([
+    sharing("a", 10.0, 1.0, `"beam": 1`),
+    sharing("b", 14.0, 1.0, `"beam": 1`),
+    sharing("c", 12.0, 1.0, `"emulsion": 50`),
+    sharing("d", 12.0, 1.0, `"emulsion": 50`),
+  ])
+  expect_report(input, """
+    Average: 12.0 ± 1.2
+    Scaled: 12.0 ± 3.5
+    Agreement: discrepant (scale factor 2.83, χ² 8.00 for 1 degree of freedom, among the 2 most precise)
+
+    Included (4)
+      a
+      b
+      c
+      d
+
+    Excluded (0)
+
+    Removing one would change the band (2)
+      a: consistent without it (scale factor 0.03)
+      b: consistent without it (scale factor 0.03)
+    """)
+}
+
+test "in JSON, the breakdown adds three fields to the average, and nothing else" with scenarios {
+  input = submission_of([sharing("a", 10.0, 3.0, `"beam": -4`)])
+  added = `,"weights":[{"id":"a","weight":1}],`
+    + `"sources":[{"name":"beam","uncertainty":4,"results":["a"]}],"unshared_uncertainty":3`
+  with_tool(() => {
+    plain = json.parse(run_command("--json", input: input).stdout).root().json()
+    detailed = json.parse(run_command("--json --breakdown", input: input).stdout).root().json()
+    expect detailed == plain.trim_suffix("}}") + added + "}}"
+  })
+}
+
+test "a report with no average has no breakdown" with scenarios {
+  input = submission_of([sharing("a", 10.0, 0.0, `"beam": 0`)])
+  options = each("", "--json")
+  with_tool(() => {
+    expect run_command("--breakdown {options}", input: input)
+      == CommandResult { stdout: run_command(options, input: input).stdout }
+  })
 }

@@ -1,5 +1,5 @@
 // Writes a report for a person to read.
-import averaging { Average, Overlap, Pivotal, Preference, Reason, Report }
+import averaging { Average, Breakdown, Overlap, Pivotal, Preference, Reason, Report }
 import printf
 
 pub fn report_text(report: Report, unit: Str) -> Text {
@@ -19,10 +19,32 @@ pub fn report_text(report: Report, unit: Str) -> Text {
   lines += section("Included", included) + section("Excluded", excluded)
   if report.average is some(average) {
     lines += section("Removing one would change the band", average.pivotal.map(pivotal_text))
+    if report.breakdown is some(breakdown) {
+      lines += breakdown_lines(breakdown, average.uncertainty, unit)
+    }
   }
 
   // Names come from the input, and mustn't be able to forge a line of the report.
   lines.map(line => printf.replace_control_chars(line) + "\n").join("")
+}
+
+// `uncertainty` is the average's, unscaled.
+fn breakdown_lines(breakdown: Breakdown, uncertainty: F64, unit: Str) -> List<Text> {
+  // This is the place for a tenth of the uncertainty, which a float may be too coarse to hold.
+  place = last_place_of(uncertainty) - 1
+  var parts = breakdown.sources.map(source => {
+    part = with_unit(value_text(source.uncertainty, place), unit)
+    "{source.name}: {part} ({source.results.size.with_noun("result", "results")})"
+  })
+
+  parts.push("unshared: {with_unit(value_text(breakdown.unshared_uncertainty, place), unit)}")
+  weights = breakdown.weights.map(each => "{each.id}: {weight_text(each.weight)}")
+  section("Weights", weights) + section("Uncertainty by source", parts)
+}
+
+fn weight_text(weight: F64) -> Text {
+  written = weight.to_fixed(3)
+  if written == "-0.000" { "0.000" } else { written }
 }
 
 fn section(title: Str, items: [Text]) -> List<Text> {
@@ -89,16 +111,27 @@ table merit_text(preference: Preference) -> Str {
 
 // Shows at least two digits of the uncertainty, and the value to the same place.
 fn quantity_text(value: F64, uncertainty: F64, unit: Str) -> Text {
-  two_digits = printf.format_double(uncertainty, 'e', 1)
-  last_place = exponent(two_digits) - 1
-  numbers = if -12 <= last_place <= 6 {
-    places = max(-last_place, 0)
-    "{value.to_fixed(places)} ± {uncertainty.to_fixed(places)}"
-  } else {
-    "{scientific_text(value, last_place)} ± {two_digits}"
-  }
+  place = last_place_of(uncertainty)
+  error = fixed_text(uncertainty, place) else two_digit_text(uncertainty)
+  with_unit("{value_text(value, place)} ± {error}", unit)
+}
 
+fn with_unit(numbers: Str, unit: Str) -> Text {
   if unit.is_empty() { numbers } else { "{numbers} {unit}" }
+}
+
+fn two_digit_text(number: F64) -> Text { printf.format_double(number, 'e', 1) }
+
+// The power of ten that an uncertainty's second digit is worth.
+fn last_place_of(uncertainty: F64) -> Int { exponent(two_digit_text(uncertainty)) - 1 }
+
+fn value_text(value: F64, last_place: Int) -> Text {
+  fixed_text(value, last_place) else scientific_text(value, last_place)
+}
+
+// Returns none if that place is far enough from the point to need an exponent.
+fn fixed_text(number: F64, last_place: Int) -> Text? {
+  if -12 <= last_place <= 6 { number.to_fixed(max(-last_place, 0)) } else { none }
 }
 
 // Writes a number with an exponent, down to the digit that's worth 10 to the power `last_place`.

@@ -1,4 +1,4 @@
-import averaging { Band, Entry, Pivotal }
+import averaging { Band, Entry, Pivotal, SourcePart }
 
 test "a value is shown to the second digit of its uncertainty" {
   expect quantity_text(80.36921, 0.01333, "GeV") == "80.369 ± 0.013 GeV"
@@ -158,4 +158,35 @@ test "an id can't forge a line" {
     "Excluded (1)",
     "  a\u{FFFD}Included (1): it names no data set",
   ]
+}
+
+test weight_text {
+  1.0     => "1.000"
+  -0.0006 => "-0.001"
+  -0.0004 => "0.000"
+  -0.0    => "0.000"
+}
+
+fn unshared_line(part: F64, uncertainty: F64) -> Text {
+  breakdown = Breakdown { weights: [], sources: [], unshared_uncertainty: part }
+  breakdown_lines(breakdown, uncertainty, "kg").last() else panic("there's a line for it")
+}
+
+test unshared_line {
+  0.5, 0.994     => "  unshared: 0.500 kg"
+  0.5, 0.996     => "  unshared: 0.50 kg"
+  2e8, 2.4e8     => "  unshared: 200000000 kg"
+  2e9, 2.4e9     => "  unshared: 2.00e+09 kg"
+  2e-10, 2.4e-10 => "  unshared: 0.000000000200 kg"
+  2e-11, 2.4e-11 => "  unshared: 2.00e-11 kg"
+  0.0, 2.4e-11   => "  unshared: 0e-13 kg"
+  5e-324, 5e-324 => "  unshared: 4.94e-324 kg"
+}
+
+test "a source's name can't forge a line" {
+  source = SourcePart { name: "x\n  unshared", uncertainty: 0.3, results: ["a"] }
+  breakdown = Breakdown { weights: [], sources: [source], unshared_uncertainty: 0.4 }
+  report = Report { entries: [], average: scattered(3.0, :discrepant), breakdown }
+  expect report_text(report, "").lines().last_items(2)
+    == ["  x\u{FFFD}  unshared: 0.300 (1 result)", "  unshared: 0.400"]
 }

@@ -22,6 +22,9 @@ examples=$(dirname "$0")/../examples
 expect_exit 0 "$PROGRAM" "$examples/boson.json"
 diff "$examples/boson.txt" out
 
+expect_exit 0 "$PROGRAM" --breakdown "$examples/beam.json"
+diff "$examples/beam.txt" out
+
 echo '{}' > empty.json
 expect_exit 1 "$PROGRAM" empty.json
 expect_text err 'is needed'
