@@ -19,11 +19,11 @@ def measurement(number, **changes):
             "uncertainties": [1], "data_sets": [f"run {number}"], **changes}
 
 
-def review(name, measurements):
+def review(name, measurements, *options):
     """Returns the included ids and the average."""
     source = json.dumps({"policy": POLICY, "measurements": measurements}).encode()
     start = time.monotonic()
-    output = subprocess.check_output([os.environ["PROGRAM"], "--json"], input=source)
+    output = subprocess.check_output([os.environ["PROGRAM"], "--json", *options], input=source)
     print(f"{len(measurements)} {name}: {time.monotonic() - start:.1f} s")
     report = json.loads(output)
     assert [entry["id"] for entry in report["entries"]] == [m["id"] for m in measurements]
@@ -59,9 +59,9 @@ ladder = [measurement(i, uncertainties=[1 + i], data_sets=[f"run {i}", f"run {i 
 assert review("each overlapping the next", ladder)[0] == [f"m{i}" for i in range(0, n, 2)]
 
 
-def cpu_seconds(name, measurements, included_count):
+def cpu_seconds(name, measurements, included_count, *options):
     before = os.times().children_user
-    assert len(review(name, measurements)[0]) == included_count
+    assert len(review(name, measurements, *options)[0]) == included_count
     return os.times().children_user - before
 
 
@@ -98,3 +98,26 @@ assert cpu_seconds("all correlated", correlated, n) < 1
 
 replacing = [{**each, "replaces": [f"m{j}" for j in range(i)]} for i, each in enumerate(correlated)]
 assert cpu_seconds("each replacing all before it", replacing, 1) < 1
+
+
+def with_sources(measurements, names_for):
+    return [{**each, "shared_uncertainties":
+             {f"calibration source {k}": (i * k % 7 - 2.5) / 50 for k in names_for(i)}}
+            for i, each in enumerate(measurements)]
+
+
+# So do 100 with 20 sources each, however those are spread, and with their breakdown.
+for name, names_for in [("the same", lambda i: range(20)),
+                        ("neighboring", lambda i: range(i, i + 20)),
+                        ("private", lambda i: range(20 * i, 20 * i + 20))]:
+    for measurements, count in [(correlated, n), (rivals, n // 2)]:
+        assert cpu_seconds(f"with {name} sources, of which {count} are included",
+                           with_sources(measurements, names_for), count, "--breakdown") < 1
+
+n = 300 * SCALE
+common = [measurement(i, shared_uncertainties={"beam": 2}) for i in range(n)]
+average = review("with a common source", common, "--breakdown")[1]
+assert math.isclose(average["uncertainty"], math.sqrt(4 + 1 / n))
+assert all(math.isclose(each["weight"], 1 / n) for each in average["weights"])
+assert math.isclose(average["sources"][0]["uncertainty"], 2)
+assert math.isclose(average["unshared_uncertainty"], math.sqrt(1 / n))
