@@ -4,7 +4,7 @@
 pub module
 
 import ./agreement
-import ./breakdowns { break_down }
+import ./breakdowns { break_down, is_breakdown_of }
 import ./papers
 import ./pivots {
   are_only_in, band_of, find_pivotal, is_outcome, is_without, keeps_band, names_pivotal,
@@ -140,6 +140,12 @@ pub fn review(measurements: [Measurement], policy: Policy) -> Report fails Probl
   claim if succeeds {
     summarize(included_in(measurements, result.entries), policy.band_limits) returns summary
       and differ_only_in_who_is_named(result.average, summary)
+  }
+
+  // An average comes with a breakdown, which is of the included results too.
+  claim if succeeds { (result.breakdown is none) == (result.average is none) }
+  claim if succeeds and result.breakdown is some(parts) {
+    is_breakdown_of(parts, included_in(measurements, result.entries))
   }
 
   // What this means to a reviewer is in `named_as_resubmitting_shows`.

@@ -1,6 +1,6 @@
 // What each result and each source contributes to an average.
 import ./papers { Name }
-import ./sources { own_fraction, sources_of }
+import ./sources { carries, own_fraction, sources_of }
 import ./summaries { Estimate, by_id, sample_of, supplied_sample }
 
 // The parts of the uncertainty are unscaled, and add up to it in quadrature.
@@ -19,8 +19,24 @@ pub data SourcePart {
   results: List<Text>,  // the sorted ids of the included results that carry it
 }
 
+// It has as many weights as results, with one for each, and a source only lists its carriers.
+pub spec fn is_breakdown_of(breakdown: Breakdown, included: [Estimate]) -> Bool {
+  opaque
+  breakdown.weights.size == included.size
+    and (every each in included {
+      any weight in breakdown.weights { weight.id == each.paper.id }
+    })
+    and every source in breakdown.sources {
+      source.results.size > 0 and every id in source.results {
+        any each in included { each.paper.id == id and carries(each.paper, source.name) }
+      }
+    }
+}
+
 // Breaks down the average that `summarize` gave these results, which has this `uncertainty`.
 pub fn break_down(take included: List<Estimate>, uncertainty: F64) -> Breakdown {
+  claim is_breakdown_of(result, old included)
+
   results = by_id(included)
   (sample, supplied) = (sample_of(results), supplied_sample(results)) catch _ {
     panic("results that were averaged have possible correlations")

@@ -16,12 +16,33 @@ pub spec fn share_a_source(a: Paper, b: Paper) -> Bool {
   any name, _ in a.shared_uncertainties { carries(a, name) and carries(b, name) }
 }
 
+// Each of the source's carriers does carry it, and is listed once.
+pub spec fn is_carried_in(name: Name, carriers: [Carrier], results: [Estimate]) -> Bool {
+  carriers.size > 0 and every place, carrier in carriers {
+    carrier.at < results.size
+      and carries(results[carrier.at].paper, name)
+      and every earlier in 0..place { carriers[earlier].at < carrier.at }
+  }
+}
+
 // The sources that these results carry. They're sorted by name, so that even the round-off of a sum
 // over them is the same however they were written.
 pub fn sources_of(results: [Estimate]) -> List<Source> {
+  claim every source in result { is_carried_in(source.name, source.carriers, results) }
+
   var carriers = Map<Name, List<Carrier>>()
   for at, each in results {
+    invariant every known, listed in carriers {
+      is_carried_in(known, listed, results) and every carrier in listed { carrier.at < at }
+    }
+
     for name, size in each.paper.shared_uncertainties {
+      invariant every known, listed in carriers {
+        is_carried_in(known, listed, results) and every carrier in listed {
+          carrier.at < at or (carrier.at == at and not _rest.has(known))
+        }
+      }
+
       if size != 0.0 {
         carriers.get_or_insert(name, []).push(Carrier { at, fraction: size / each.uncertainty })
       }
@@ -50,12 +71,34 @@ pub type Sharing {
   rows: List<List<F64>>,
 }
 
+pub spec fn shares_with_earlier(at: Size, results: [Estimate]) -> Bool {
+  at < results.size
+    and any earlier in 0..at { share_a_source(results[at].paper, results[earlier].paper) }
+}
+
+spec fn only_sharers_have(rows: [List<F64>], results: [Estimate]) -> Bool {
+  rows.size == results.size
+    and every at, row in rows { row.is_empty() or shares_with_earlier(at, results) }
+}
+
 pub fn Sharing.among(results: [Estimate]) -> Sharing {
+  claim only_sharers_have(result.rows, results)
+
   var rows = List<List<F64>>.filled(results.size, [])
   for source in sources_of(results) {
+    invariant only_sharers_have(rows, results)
+
     for place, later in source.carriers {
+      invariant only_sharers_have(rows, results)
+
+      prove if place > 0 {
+        share_a_source(results[later.at].paper, results[source.carriers[0].at].paper)
+      }
+
       edit row = rows[later.at]
       for earlier in source.carriers[..place] {
+        invariant row.is_empty() or shares_with_earlier(later.at, results)
+
         row.grow_to(earlier.at + 1, 0.0)
         row[earlier.at] += later.fraction * earlier.fraction
       }

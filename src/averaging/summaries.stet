@@ -260,6 +260,12 @@ pub fn supplied_sample(included: [Estimate]) -> Sample {
 
 fn combined_sample(included: [Estimate]) -> Sample {
   require included.size > 0
+  claim if succeeds { are_readings_of(result.readings, included) }
+  claim if fails error {
+    error is :impossible_correlations(at)
+      and at < included.size
+      and is_correlated_in(included[at].paper.id, included)
+  }
 
   sharing = Sharing.among(included)
   var readings = readings_of(included)
@@ -279,6 +285,8 @@ fn coefficient_between(a: Estimate, b: Estimate) -> F64 {
 
 // Marks a reading as independent if no supplied coefficient says otherwise.
 fn readings_of(included: [Estimate]) -> List<Reading> {
+  claim are_readings_of(result, included)
+
   correlated = correlated_ids(included)
   included.map(each => Reading {
     value: each.value,
