@@ -60,3 +60,4 @@ None.
   an exponent, a value has no more digits than a float holds, and a null result is `0e-27 ± 1.1e-26`.
 - The tenth that a part of the breakdown is written beside is that of the uncertainty as it's shown
   to two digits. So beside ± 0.99 a part always has three places.
+- A weight that's halfway between two thousandths, to nine places, is shown rounded away from zero.

@@ -548,3 +548,11 @@ test "a report with no average has no breakdown" with scenarios {
       == CommandResult { stdout: run_command(options, input: input).stdout }
   })
 }
+
+// A sixteenth is halfway between two thousandths, and round-off leaves it on either side.
+test "results that are alike are shown with the same weight" with scenarios {
+  input = submission_of(List.filled_by(16, at => sharing("{at}", 10.0, 1.0, `"beam": 10`)))
+  with_tool(() => {
+    expect run_command("--breakdown", input: input).stdout.count(": 0.063\n") == 16
+  })
+}

@@ -42,9 +42,10 @@ fn breakdown_lines(breakdown: Breakdown, uncertainty: F64, unit: Str) -> List<Te
   section("Weights", weights) + section("Uncertainty by source", parts)
 }
 
+// Round-off is dropped first, or equal weights of 0.0625 would show as both 0.062 and 0.063.
 fn weight_text(weight: F64) -> Text {
-  written = weight.to_fixed(3)
-  if written == "-0.000" { "0.000" } else { written }
+  thousandths = (weight * 1000.0).round_to(6).round()
+  if thousandths == 0.0 { "0.000" } else { (thousandths / 1000.0).to_fixed(3) }
 }
 
 fn section(title: Str, items: [Text]) -> List<Text> {

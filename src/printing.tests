@@ -162,6 +162,8 @@ test "an id can't forge a line" {
 
 test weight_text {
   1.0     => "1.000"
+  0.0375  => "0.038"
+  -0.0375 => "-0.038"
   -0.0006 => "-0.001"
   -0.0004 => "0.000"
   -0.0    => "0.000"
