@@ -1,35 +1,46 @@
 # Notes
 
 ## Open questions
-None.
+- What should happen when two pinned results share a data set, with no correlation supplied? A pinned
+  result is to be included, but rule 1 forbids including both. For now the preferences choose between
+  them, and the other's reason names the preference that decided. Refusing the submission would also
+  keep the rule.
 
 ## Rules that must always hold
 1. No two included results share a data set, unless their correlation is supplied. A common source
-   doesn't count as one.
+   doesn't count as one, and pins make no exception.
 2. A result is never excluded merely for disagreeing with the others.
 3. Every submitted measurement appears exactly once, as included or as excluded with a true reason.
-4. Nothing is included that the policy refuses, or that an acceptable result replaces.
+4. Nothing is included that the policy refuses, or that an acceptable result replaces, even if it's
+   pinned.
 5. The average and its band come from the included results alone, with their correlations.
 6. A result is named exactly when resubmitting with it retracted gives another band, or numbers that
    can't be averaged. A submission with nothing included counts as `ungraded`.
 7. The order in which measurements are submitted, or their sources written, changes no verdict and
-   no number.
+   no number. Nor does the order of the pins, or a repeated one.
 8. The scale factor is never below that of all the included results, nor that of the precise ones.
 9. An excluded result's value may change who is named, but never a verdict, the average or its band.
 10. To within round-off, the weights add up to 1 and give the average, and the parts of the breakdown
     add in quadrature to its unscaled uncertainty.
 11. A source that every included result carries at the same size is never averaged away: the
     average's uncertainty isn't below it, to within round-off.
+12. A pinned result never loses an overlap to an unpinned one.
+13. A submission with no pins, or an empty list of them, gets the report that the preferences alone
+    give.
 
 ## Other rules
 - A measurement gets one reason, the first that applies: its status, an assumption, no uncertainty,
   no data set, a replacement, an overlap.
 - A superseded result's reason names its nearest acceptable replacement, which may itself be
-  superseded. An overlap's names the most preferred included result that it conflicts with.
+  superseded. An overlap's names the most preferred of the included results that it conflicts with,
+  or of the pinned ones among them, if there are any.
+- An unpinned result's reason says `is pinned` of a pinned one, even if that would have won anyway.
+- A pin has to match an id exactly, so a blank one is unknown. A slip in the measurements is reported
+  before an unknown pin.
 - A replacement that passes the screen supersedes, even if it then loses an overlap, which can leave
   the older one's data unused. One that fails the screen doesn't.
 - Preferences rank single results. A preferred result can displace two others that would be more
-  precise together.
+  precise together, unless they're pinned.
 - Uncertainties are symmetric, for now. The reviewer makes them so.
 - Uncertainties that round to the same 12 significant digits tie. One that ties in that way with the
   cutoff for precise results is precise.
