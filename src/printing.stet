@@ -1,5 +1,5 @@
 // Writes a report for a person to read.
-import averaging { Average, Breakdown, Overlap, Pivotal, Preference, Reason, Report }
+import averaging { Average, Breakdown, Decider, Overlap, Pivotal, Reason, Report }
 import printf
 
 pub fn report_text(report: Report, unit: Str) -> Text {
@@ -94,8 +94,8 @@ fn reason_text(reason: Reason) -> Text {
 }
 
 fn overlap_text(overlap: Overlap) -> Text {
-  merit = if overlap.decided_by is some(preference) {
-    merit_text(preference)
+  merit = if overlap.decided_by is some(decider) {
+    merit_text(decider)
   } else {
     "ties on the preferences and has the first id"
   }
@@ -103,7 +103,8 @@ fn overlap_text(overlap: Overlap) -> Text {
   "shares '{overlap.data_set}' with {overlap.winner}, which {merit} (no correlation supplied)"
 }
 
-table merit_text(preference: Preference) -> Str {
+table merit_text(decider: Decider) -> Str {
+  :pinned               => "is pinned"
   :smallest_uncertainty => "is more precise"
   :newest               => "is newer"
   :best_status          => "has a better status"

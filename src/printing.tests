@@ -71,10 +71,11 @@ test reason_text {
 }
 
 test "an overlap names the data set, the winner and what decided" {
-  decided_by: Preference? =
-    each(none, :smallest_uncertainty, :newest, :best_status, :most_data_sets)
+  decided_by: Decider? =
+    each(none, :pinned, :smallest_uncertainty, :newest, :best_status, :most_data_sets)
   merit = match decided_by {
     none => "ties on the preferences and has the first id"
+    some(:pinned) => "is pinned"
     some(:smallest_uncertainty) => "is more precise"
     some(:newest) => "is newer"
     some(:best_status) => "has a better status"

@@ -41,6 +41,7 @@ pub type BandLimits = policies.BandLimits
 pub type Verdict = verdicts.Verdict
 pub type Reason = verdicts.Reason
 pub type Overlap = verdicts.Overlap
+pub type Decider = verdicts.Decider
 pub type Average = summaries.Average
 pub type Band = agreement.Band
 pub type Pivotal = pivots.Pivotal
@@ -114,7 +115,7 @@ pub fn review(measurements: [Measurement], policy: Policy) -> Report fails Probl
     }
   }
 
-  // An overlap's reason names the most preferred included result that it conflicts with.
+  // An overlap's reason names the highest ranked included result that it conflicts with.
   claim if succeeds {
     every i, loser in measurements {
       if result.entries[i].verdict is :excluded(:overlaps(overlap)) {

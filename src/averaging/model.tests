@@ -170,7 +170,7 @@ fn expect_true_verdict(paper: Paper, verdict: Verdict, papers: [Paper], policy: 
           and not candidates.any(other => is_preferred(other, winner, policy))
           and winner.data_sets.has(overlap.data_set)
           and paper.data_sets.has(overlap.data_set)
-          and decider(winner, paper, policy) == overlap.decided_by
+          and decider(winner, paper, policy)?.name == overlap.decided_by?.name
       )
     }
     :excluded(reason) => expect objections(paper, policy).first() == reason
@@ -535,7 +535,7 @@ test "the random submissions reach every band and every kind of verdict" {
   expect verdicts.count(v => v is :excluded(:superseded(_))) >= 20
   for decided_by in Preference.all {
     expect verdicts.any(
-      v => v is :excluded(:overlaps(overlap)) and overlap.decided_by == decided_by
+      v => v is :excluded(:overlaps(overlap)) and overlap.decided_by?.name == decided_by.name
     )
   }
 }

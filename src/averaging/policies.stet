@@ -11,6 +11,7 @@ pub data Policy {
   accepted_assumptions: List<Name> = [],
   preferences: List<Preference>,  // Each one only settles what those before it leave tied.
   band_limits: BandLimits = BandLimits {},
+  pinned: List<Text> = [],  // the ids of results that come before all others in an overlap
 }
 
 // The largest scale factor that each band takes.

@@ -1,6 +1,7 @@
-// Orders papers by the policy's preferences.
+// Orders papers by the policy: the pinned ones come first, and then its preferences decide.
 import ./papers { Paper, to_12_digits }
 import ./policies { Policy, Preference }
+import ./verdicts { Decider, as_decider }
 
 pub spec fn is_better_by(preference: Preference, a: Paper, b: Paper, policy: Policy) -> Bool {
   match preference {
@@ -19,7 +20,7 @@ pub spec fn ties_on(preference: Preference, a: Paper, b: Paper, policy: Policy) 
 
 // `a` is better by the first preference that tells the two apart, which is `decided_by`. If none
 // does, its id comes first.
-pub spec fn wins_by(a: Paper, b: Paper, policy: Policy, decided_by: Preference?) -> Bool {
+spec fn wins_on_merit(a: Paper, b: Paper, policy: Policy, decided_by: Preference?) -> Bool {
   opaque
   match decided_by {
     some(decider) => any at, preference in policy.preferences {
@@ -32,14 +33,44 @@ pub spec fn wins_by(a: Paper, b: Paper, policy: Policy, decided_by: Preference?)
   }
 }
 
+// The preferences put `a` before `b`, or they have the same merits and the same id.
+spec fn is_preferred(a: Paper, b: Paper, policy: Policy) -> Bool {
+  opaque
+  wins_on_merit(a, b, policy, none)
+    or any decider in policy.preferences { wins_on_merit(a, b, policy, decider) }
+}
+
+pub spec fn is_pinned(paper: Paper, policy: Policy) -> Bool { policy.pinned.has(paper.id) }
+
+pub spec fn are_pins_of(pins: Set<Text>, policy: Policy) -> Bool {
+  every id: Text { pins.has(id) == policy.pinned.has(id) }
+}
+
+// If only one of the two is pinned, that decides. Otherwise their merits do.
+pub spec fn wins_by(a: Paper, b: Paper, policy: Policy, decided_by: Decider?) -> Bool {
+  opaque
+  if is_pinned(a, policy) != is_pinned(b, policy) {
+    return is_pinned(a, policy) and decided_by is some(:pinned)
+  }
+
+  match decided_by {
+    some(:pinned) => false
+    some(:smallest_uncertainty) => wins_on_merit(a, b, policy, :smallest_uncertainty)
+    some(:newest) => wins_on_merit(a, b, policy, :newest)
+    some(:best_status) => wins_on_merit(a, b, policy, :best_status)
+    some(:most_data_sets) => wins_on_merit(a, b, policy, :most_data_sets)
+    none => wins_on_merit(a, b, policy, none)
+  }
+}
+
 // The policy puts `a` before `b`, or they have the same merits and the same id.
 pub spec fn outranks(a: Paper, b: Paper, policy: Policy) -> Bool {
   opaque
-  wins_by(a, b, policy, none)
-    or any decider in policy.preferences { wins_by(a, b, policy, decider) }
+  if is_pinned(a, policy) != is_pinned(b, policy) { return is_pinned(a, policy) }
+  is_preferred(a, b, policy)
 }
 
-// The papers at these positions are in order of preference, and no position is repeated.
+// The papers at these positions are in the policy's order, and no position is repeated.
 pub spec fn is_ranked(papers: [Paper], order: [Size], policy: Policy) -> Bool {
   (every at in order { at < papers.size }) and every later in 0..order.size {
     every earlier in 0..later {
@@ -54,7 +85,8 @@ pub fn best_first(papers: [Paper], policy: Policy) -> List<Size> {
   claim is_ranked(papers, result, policy)
   claim every at in 0..papers.size { result.has(at) }
 
-  order = lowest_first(papers.map(paper => standing(paper, policy)))
+  pins = Set.of(policy.pinned)
+  order = lowest_first(papers.map(paper => (not pins.has(paper.id), standing(paper, policy))))
   prove every later in 0..order.size {
     every earlier in 0..later {
       outranks(papers[order[earlier]], papers[order[later]], policy)
@@ -66,7 +98,8 @@ pub fn best_first(papers: [Paper], policy: Policy) -> List<Size> {
   order
 }
 
-fn lowest_first(standings: [Standing]) -> List<Size> {
+// Each standing comes after whether its paper is unpinned, and false sorts first.
+fn lowest_first(standings: [(Bool, Standing)]) -> List<Size> {
   claim every at in result { at < standings.size }
   claim every at in 0..standings.size { result.has(at) }
   claim every later in 0..result.size {
@@ -97,7 +130,7 @@ fn standing(paper: Paper, policy: Policy) -> Standing {
 }
 
 proof fn standing_follows_preferences(a: Paper, b: Paper, policy: Policy) {
-  claim (standing(a, policy) <= standing(b, policy)) == outranks(a, b, policy)
+  claim (standing(a, policy) <= standing(b, policy)) == is_preferred(a, b, policy)
 }
 
 pub proof fn only_one_outranks(a: Paper, b: Paper, policy: Policy) {
@@ -107,9 +140,18 @@ pub proof fn only_one_outranks(a: Paper, b: Paper, policy: Policy) {
   standing_follows_preferences(b, a, policy)
 }
 
-// Returns the first preference that tells two papers apart, or none if only their ids do.
-pub fn deciding_preference(a: Paper, b: Paper, policy: Policy) -> Preference? {
+// Returns what puts `a` before `b`, or none if only their ids do.
+pub fn find_decider(a: Paper, b: Paper, policy: Policy, pins: Set<Text>) -> Decider? {
+  proved require are_pins_of(pins, policy)
   claim outranks(a, b, policy) == wins_by(a, b, policy, result)
+
+  if pins.has(a.id) != pins.has(b.id) { return :pinned }
+  as_decider(try deciding_preference(a, b, policy))
+}
+
+// Returns the first preference that tells two papers apart, or none if only their ids do.
+fn deciding_preference(a: Paper, b: Paper, policy: Policy) -> Preference? {
+  claim is_preferred(a, b, policy) == wins_on_merit(a, b, policy, result)
 
   policy.preferences.first_where(each => score(a, policy, each) != score(b, policy, each))
 }

@@ -2,7 +2,7 @@
 // overlaps.
 import ./papers { Name, Paper }
 import ./policies { Policy }
-import ./ranking { best_first, deciding_preference, is_ranked, outranks, wins_by }
+import ./ranking { are_pins_of, best_first, find_decider, is_ranked, outranks, wins_by }
 import ./replacements { Replacements, replaces }
 import ./screening { fails_screen_for, is_acceptable, screen }
 import ./verdicts { Overlap, Verdict }
@@ -164,6 +164,7 @@ fn resolve_overlaps(papers: [Paper], policy: Policy, edit verdicts: List<Verdict
 
   order = best_first(papers, policy)
   names_used = papers.map(paper => Set.of(paper.data_sets))
+  pins = Set.of(policy.pinned)
   var kept = List<Size>()
   for place, at in order {
     invariant verdicts.size == papers.size
@@ -194,7 +195,7 @@ fn resolve_overlaps(papers: [Paper], policy: Policy, edit verdicts: List<Verdict
     }
 
     if verdicts[at] is not :included { continue }
-    match find_overlap(papers, names_used, kept, papers[at], policy) {
+    match find_overlap(papers, names_used, kept, papers[at], policy, pins) {
       some(overlap) => verdicts[at] = :excluded(:overlaps(overlap))
       none => kept.push(at)
     }
@@ -209,6 +210,7 @@ fn find_overlap(
   kept: [Size],
   paper: Paper,
   policy: Policy,
+  pins: Set<Text>,
 ) -> Overlap? {
   proved require names_used.size == papers.size
   proved require every at, names in names_used {
@@ -216,7 +218,7 @@ fn find_overlap(
   }
 
   proved require every at in kept { at < papers.size and outranks(papers[at], paper, policy) }
-  proved require is_ranked(papers, kept, policy)
+  proved require is_ranked(papers, kept, policy), are_pins_of(pins, policy)
 
   claim match result {
     some(overlap) => any j in kept {
@@ -231,7 +233,7 @@ fn find_overlap(
     winner = papers[at]
     data_set = paper.data_sets.first_where(name => names_used[at].has(name)) else continue
     if paper.correlation_with(winner) is none {
-      decided_by = deciding_preference(winner, paper, policy)
+      decided_by = find_decider(winner, paper, policy, pins)
       return Overlap { winner: winner.id, data_set, decided_by }
     }
   }

@@ -67,3 +67,24 @@ test "a common source doesn't let both papers in, and the smaller total wins" {
   papers[1].shared_uncertainties["beam"] = 1.0
   expect select(papers, published_only()) == [less_precise_than("b", "x"), :included]
 }
+
+fn pinning(take pinned: List<Text>) -> Policy { Policy { ..published_only(), pinned } }
+
+fn gives_way_to(winner: Str, data_set: Str) -> Verdict {
+  :excluded(:overlaps(Overlap { winner, data_set, decided_by: :pinned }))
+}
+
+test "a pin decides an overlap, whichever paper is preferred" {
+  papers = [using("a", 2.0, ["x"]), using("b", each(1.0, 2.0, 3.0), ["x"])]
+  expect select(papers, pinning(["b"])) == [gives_way_to("b", "x"), :included]
+}
+
+test "two pinned papers don't count their data twice, and the preferences choose" {
+  papers = [using("a", 2.0, ["x"]), using("b", 1.0, ["x"])]
+  expect select(papers, pinning(["a", "b"])) == [less_precise_than("b", "x"), :included]
+}
+
+test "a pinned paper that loses to another displaces nothing" {
+  papers = [using("a", 2.0, ["x"]), using("b", 3.0, ["x", "y"]), using("c", 1.0, ["y"])]
+  expect select(papers, pinning(["a", "b"])) == [:included, less_precise_than("a", "x"), :included]
+}
