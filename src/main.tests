@@ -764,3 +764,8 @@ test "pinned isn't a preference" with scenarios {
   input = submission_of([]).replace("smallest_uncertainty", "pinned")
   expect_refusal(input, "must be smallest_uncertainty, newest, best_status or most_data_sets")
 }
+
+test "the first unknown pin is named" with scenarios {
+  input = pinning(["run 1", "run 3", "Run 2"], runs_and_their_combination())
+  expect_refusal(input, "the policy pins 'run 3', which wasn't submitted")
+}

@@ -17,7 +17,9 @@ import ./summaries {
   Estimate, estimates_of, gather_included, is_summary_of, marked, papers_of, prevents_average,
   same_are_marked, summarize,
 }
-import ./validation { fit_together, is_slip_in, is_sound, validate }
+import ./validation {
+  are_submitted, check_pins, fit_together, is_slip_in, is_slip_in_pins, is_sound, validate,
+}
 import ./verdicts
 
 part proofs/averaging
@@ -71,9 +73,13 @@ pub fn review(measurements: [Measurement], policy: Policy) -> Report fails Probl
   spec submitted = papers_of(measurements)
 
   // A sound submission gets a report, unless its numbers can't be averaged.
-  claim if succeeds { fit_together(submitted) }
+  claim if succeeds {
+    fit_together(submitted) and are_submitted(policy.pinned, submitted)
+  }
+
   claim if fails problem {
     (is_slip_in(problem, submitted) and not is_sound(submitted))
+      or is_slip_in_pins(problem, policy.pinned, submitted)
       or prevents_average(
         problem,
         marked(estimates_of(measurements), inclusions(select(submitted, policy))),
@@ -169,6 +175,7 @@ pub fn review(measurements: [Measurement], policy: Policy) -> Report fails Probl
 
   all_papers = papers_of(measurements)
   validate(all_papers)
+  check_pins(policy.pinned, all_papers)
   all_verdicts = select(all_papers, policy)
   estimates = estimates_of(measurements)
   included = gather_included(estimates, inclusions(all_verdicts))

@@ -26,3 +26,10 @@ test "a submission that doesn't make sense is refused" {
   twice = Measurement { paper: paper("a"), value: 1.0 }
   expect review([twice, twice], published_only()) fails :duplicate_id("a")
 }
+
+test "a slip in the measurements is reported before an unknown pin" {
+  twice = Measurement { paper: paper("a"), value: 1.0 }
+  policy = Policy { ..published_only(), pinned: ["b"] }
+  expect review([twice], policy) fails :unknown_pin("b")
+  expect review([twice, twice], policy) fails :duplicate_id("a")
+}

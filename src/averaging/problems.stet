@@ -3,6 +3,7 @@
 pub type Problem =
   | duplicate_id(id: Text)
   | unknown_id(named_by: Text, id: Text)
+  | unknown_pin(id: Text)
   | correlated_with_itself(id: Text)
   | conflicting_correlations(a: Text, b: Text)
   | replacement_cycle(ids: List<Text>)
@@ -16,6 +17,7 @@ Problem is Shown {
     match self {
       :duplicate_id(id) => "two measurements have the id '{id}'"
       :unknown_id(named_by, id) => "'{named_by}' refers to '{id}', which wasn't submitted"
+      :unknown_pin(id) => "the policy pins '{id}', which wasn't submitted"
       :correlated_with_itself(id) => "'{id}' gives a correlation with itself"
       :conflicting_correlations(a, b) =>
         "'{a}' and '{b}' give different correlations with each other"

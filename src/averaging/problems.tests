@@ -3,6 +3,7 @@ fn message(problem: Problem) -> Text { "{problem}" }
 test message {
   :duplicate_id("a")                  => "two measurements have the id 'a'"
   :unknown_id("a", "b")               => "'a' refers to 'b', which wasn't submitted"
+  :unknown_pin("a")                   => "the policy pins 'a', which wasn't submitted"
   :correlated_with_itself("a")        => "'a' gives a correlation with itself"
   :conflicting_correlations("a", "b") => "'a' and 'b' give different correlations with each other"
   :replacement_cycle(["a", "b"])      => "replacements form a circle through 'a', 'b'"

@@ -95,8 +95,19 @@ pub spec fn is_slip_in(problem: Problem, papers: [Paper]) -> Bool {
     :two_spellings(a, b) => is_data_set(a, papers) and is_data_set(b, papers) and look_alike(a, b)
     :two_source_spellings(a, b) =>
       is_source(a, papers) and is_source(b, papers) and look_alike(a, b)
-    :impossible_correlations(_) | :overflow => false
+    :unknown_pin(_) | :impossible_correlations(_) | :overflow => false
   }
+}
+
+pub spec fn are_submitted(ids: [Text], papers: [Paper]) -> Bool {
+  every id in ids { is_submitted(id, papers) }
+}
+
+// Whether `problem` names the first of the `pinned` ids that no paper has.
+pub spec fn is_slip_in_pins(problem: Problem, pinned: [Text], papers: [Paper]) -> Bool {
+  problem is :unknown_pin(id)
+    and not is_submitted(id, papers)
+    and any at, pin in pinned { pin == id and are_submitted(pinned[..at], papers) }
 }
 
 pub fn validate(papers: [Paper]) {
@@ -108,6 +119,16 @@ pub fn validate(papers: [Paper]) {
   for paper in papers { check_references(paper, papers, positions) }
   if find_cycle(papers) is some(ids) { fail Problem.replacement_cycle(ids) }
   check_spellings(papers)
+}
+
+pub fn check_pins(pinned: [Text], papers: [Paper]) {
+  claim succeeds == are_submitted(pinned, papers)
+  claim if fails problem { is_slip_in_pins(problem, pinned, papers) }
+
+  ids = Set.of(papers.map(paper => Text(paper.id)))
+  for id in pinned {
+    if not ids.has(id) { fail Problem.unknown_pin(id) }
+  }
 }
 
 fn positions_by_id(papers: [Paper]) -> Map<Text, Size> {

@@ -109,3 +109,10 @@ test "a source has one spelling too, in one paper or two, at any size and with a
 test "a source's name isn't compared with a data set's" {
   validate([Paper { ..carrying("a", 0.0, 1.0, [("run-2", 1.0)]).paper, data_sets: ["Run 2"] }])
 }
+
+test "a pin is exactly the id of a paper" {
+  check_pins(["b", "a", "b"], [paper("a"), paper("b")])
+  near = each("A", "a ", "")
+  expect check_pins(["a", near], [paper("a")]) fails :unknown_pin(id) and id == near
+  expect check_pins(["a"], []) fails :unknown_pin("a")
+}
