@@ -79,6 +79,18 @@ pub fn random_policy(edit rng: random.Rng) -> Policy {
   }
 }
 
+// Few of the papers or most, in any order, and some of them twice.
+pub fn random_pins(measurements: [Measurement], edit rng: random.Rng) -> List<Text> {
+  var pins = List<Text>()
+  chance = rng.float()
+  for id in ids_of(measurements) + ids_of(measurements) {
+    if rng.chance(0.6 * chance) { pins.push(id) }
+  }
+
+  rng.shuffle(edit pins)
+  pins
+}
+
 fn own_variance(paper: Paper) -> F64 { paper.uncertainties.sum(part => part * part) }
 
 fn variance(paper: Paper) -> F64 { covariance(paper, paper) }
@@ -139,10 +151,25 @@ fn is_preferred(a: Paper, b: Paper, policy: Policy) -> Bool {
   if decider(a, b, policy) is some(p) { is_better_by(p, a, b, policy) } else { a.id < b.id }
 }
 
-// The included papers that are preferred to this one, and can't be averaged with it.
+fn is_only_one_pinned(a: Paper, b: Paper, policy: Policy) -> Bool {
+  policy.pinned.has(a.id) and not policy.pinned.has(b.id)
+}
+
+fn goes_before(a: Paper, b: Paper, policy: Policy) -> Bool {
+  is_only_one_pinned(a, b, policy)
+    or (is_preferred(a, b, policy) and not is_only_one_pinned(b, a, policy))
+}
+
+// The word that `decided_by` has in JSON.
+fn deciding_word(winner: Paper, loser: Paper, policy: Policy) -> Text? {
+  if is_only_one_pinned(winner, loser, policy) { return "pinned" }
+  Text(try decider(winner, loser, policy)?.name)
+}
+
+// The included papers that go before this one, and can't be averaged with it.
 fn rivals(paper: Paper, papers: [Paper], policy: Policy) -> List<Paper> {
   papers.filter(
-    other => is_preferred(other, paper, policy)
+    other => goes_before(other, paper, policy)
       and other.data_sets.any(name => paper.data_sets.has(name))
       and not (other.correlations.has(paper.id) or paper.correlations.has(other.id))
       and is_included(other, papers, policy)
@@ -167,10 +194,10 @@ fn expect_true_verdict(paper: Paper, verdict: Verdict, papers: [Paper], policy: 
       candidates = rivals(paper, papers, policy)
       expect candidates.any(
         winner => winner.id == overlap.winner
-          and not candidates.any(other => is_preferred(other, winner, policy))
+          and not candidates.any(other => goes_before(other, winner, policy))
           and winner.data_sets.has(overlap.data_set)
           and paper.data_sets.has(overlap.data_set)
-          and decider(winner, paper, policy)?.name == overlap.decided_by?.name
+          and deciding_word(winner, paper, policy) == overlap.decided_by?.name
       )
     }
     :excluded(reason) => expect objections(paper, policy).first() == reason
@@ -521,6 +548,53 @@ test "nor does the order in which sources are written, or one of size 0" (seed: 
   }
 
   expect report_by_id(measurements, policy) == before
+}
+
+// Returns each overlap's winner and loser, as whether they're pinned.
+fn try_pins(edit rng: random.Rng) -> List<(Bool, Bool)> {
+  var measurements = random_measurements(edit rng)
+  if rng.chance(0.3) { add_sources(edit measurements, edit rng) }
+  if rng.chance(0.3) { strengthen_correlations(edit measurements, edit rng) }
+  policy = Policy { ..random_policy(edit rng), pinned: random_pins(measurements, edit rng) }
+  if not try_any_correlations(measurements, policy) { return [] }
+  review(measurements, policy).entries.filter_map(entry => {
+    :excluded(:overlaps(overlap)) = entry.verdict else return none
+    (policy.pinned.has(overlap.winner), policy.pinned.has(entry.id))
+  })
+}
+
+test "a review with pins matches the model" (seed: u32) {
+  var rng = random.new(seed)
+  _ = try_pins(edit rng)
+}
+
+test "fixed submissions with pins have every kind of overlap but a pin's loss to the unpinned" {
+  var rng = random.new(6), overlaps = List<(Bool, Bool)>()
+  for _ in 0..1000 { overlaps += try_pins(edit rng) }
+  for kind in [(true, false), (true, true), (false, false)] {
+    expect overlaps.count(overlap => overlap == kind) >= 20
+  }
+
+  expect not overlaps.has((false, true))
+}
+
+test "the order of the pins or the papers changes nothing, nor does a repeated pin" (seed: u32) {
+  var rng = random.new(seed)
+  var measurements = random_measurements(edit rng)
+  var policy = Policy { ..random_policy(edit rng), pinned: random_pins(measurements, edit rng) }
+  before = report_by_id(measurements, policy)
+  policy.pinned = Set.of(policy.pinned).keys()
+  rng.shuffle(edit policy.pinned)
+  rng.shuffle(edit measurements)
+  expect before is not none and report_by_id(measurements, policy) == before
+}
+
+test "pinning every result is the same as pinning none" (seed: u32) {
+  var rng = random.new(seed)
+  measurements = random_measurements(edit rng)
+  policy = random_policy(edit rng)
+  expect review(measurements, Policy { ..policy, pinned: ids_of(measurements) })
+    == review(measurements, policy)
 }
 
 test "the random submissions reach every band and every kind of verdict" {

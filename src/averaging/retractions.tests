@@ -1,5 +1,5 @@
 import random
-import ./model { random_measurements, random_policy }
+import ./model { random_measurements, random_pins, random_policy }
 import ./samples { paper, published_only }
 
 fn without(at: Size, papers: [Paper]) -> List<Bool> {
@@ -29,8 +29,10 @@ test "a paper that's let in can displace another" {
 
 test "a retraction includes what choosing again would" (seed: u32) {
   var rng = random.new(seed)
-  papers: List<Paper> = random_measurements(edit rng).map(measurement => measurement.paper)
-  policy = random_policy(edit rng)
+  measurements = random_measurements(edit rng)
+  papers: List<Paper> = measurements.map(measurement => measurement.paper)
+  var policy = random_policy(edit rng)
+  if each(false, true) { policy.pinned = random_pins(measurements, edit rng) }
   for at in 0..papers.size {
     expect inclusions_without(at, papers, policy, select(papers, policy))
       == inclusions(select(retract(at, papers), policy))
