@@ -19,9 +19,9 @@ def measurement(number, **changes):
             "uncertainties": [1], "data_sets": [f"run {number}"], **changes}
 
 
-def review(name, measurements, *options):
+def review(name, measurements, *options, **policy):
     """Returns the included ids and the average."""
-    source = json.dumps({"policy": POLICY, "measurements": measurements}).encode()
+    source = json.dumps({"policy": {**POLICY, **policy}, "measurements": measurements}).encode()
     start = time.monotonic()
     output = subprocess.check_output([os.environ["PROGRAM"], "--json", *options], input=source)
     print(f"{len(measurements)} {name}: {time.monotonic() - start:.1f} s")
@@ -57,6 +57,9 @@ assert review("in a chain of replacements", chain)[0] == [f"m{n - 1}"]
 ladder = [measurement(i, uncertainties=[1 + i], data_sets=[f"run {i}", f"run {i + 1}"])
           for i in range(n)]
 assert review("each overlapping the next", ladder)[0] == [f"m{i}" for i in range(0, n, 2)]
+
+losers = [f"m{i}" for i in range(1, n, 2)]
+assert review("with those that lost pinned", ladder, pinned=losers)[0] == losers
 
 
 def cpu_seconds(name, measurements, included_count, *options):
