@@ -138,6 +138,30 @@ pub fn review(measurements: [Measurement], policy: Policy) -> Report fails Probl
     }
   }
 
+  // A pinned result never loses an overlap to an unpinned one.
+  claim if succeeds {
+    every entry in result.entries {
+      if policy.pinned.has(entry.id) and entry.verdict is :excluded(:overlaps(overlap)) {
+        policy.pinned.has(overlap.winner)
+      }
+    }
+  }
+
+  // A reason says that a pin decided exactly when an unpinned result conflicts with an included
+  // result that's pinned. So with no pins, the preferences decide every overlap.
+  claim if succeeds {
+    every i, loser in measurements {
+      if result.entries[i].verdict is :excluded(:overlaps(overlap)) {
+        (overlap.decided_by is some(:pinned))
+          == (not policy.pinned.has(loser.paper.id) and any j, rival in measurements {
+            result.entries[j].verdict is :included
+              and policy.pinned.has(rival.paper.id)
+              and double_counts(loser.paper, rival.paper)
+          })
+      }
+    }
+  }
+
   // The average and its band come from the included results alone.
   claim if succeeds {
     is_summary_of(result.average, included_in(measurements, result.entries), policy.band_limits)

@@ -40,7 +40,7 @@ spec fn is_preferred(a: Paper, b: Paper, policy: Policy) -> Bool {
     or any decider in policy.preferences { wins_on_merit(a, b, policy, decider) }
 }
 
-pub spec fn is_pinned(paper: Paper, policy: Policy) -> Bool { policy.pinned.has(paper.id) }
+spec fn is_pinned(paper: Paper, policy: Policy) -> Bool { policy.pinned.has(paper.id) }
 
 pub spec fn are_pins_of(pins: Set<Text>, policy: Policy) -> Bool {
   every id: Text { pins.has(id) == policy.pinned.has(id) }
