@@ -56,15 +56,34 @@ It has a `policy`, a list of `measurements`, and optionally a `unit` to print.
 | `accepted_assumptions` (optional) | A paper that makes any other assumption is excluded. |
 | `preferences` | Any of `smallest_uncertainty`, `newest`, `best_status` and `most_data_sets`, the most important first. The first id wins a tie. |
 | `band_limits` (optional) | `{"consistent": 1, "strained": 2}` by default |
+| `pinned` (optional) | The ids of results that come before all others in an overlap |
 
-A submission is refused whole for an unknown field, a repeated or unknown id, a circle of
-replacements, correlations that are contradictory or total, numbers that overflow, a source that one
-measurement gives twice, or two data sets or two sources whose names differ only in case, spaces,
-dashes, minus signs, underscores, invisible characters or typographic forms, such as ligatures and
-superscripts.
+A submission is refused whole for an unknown field, an id that two measurements have, an unknown id,
+a circle of replacements, correlations that are contradictory or total, numbers that overflow, a
+source that one measurement gives twice, or two data sets or two sources whose names differ only in
+case, spaces, dashes, minus signs, underscores, invisible characters or typographic forms, such as
+ligatures and superscripts.
 
 **Give each data set one name.** Any other difference makes it other data, so papers on "Run II" and
 "Run 2" are both averaged, as if they didn't overlap. The same goes for sources.
+
+## Pinning results
+The preferences rank single results, so a combined paper at ± 4 displaces its two runs at ± 5 each,
+though together they give ± 3.5. With `"pinned": ["run 1", "run 2"]` in the policy, the runs are
+included instead, and the report says why the paper isn't:
+
+    combined: shares 'Run 1' with run 1, which is pinned (no correlation supplied)
+
+- An unpinned result that shares a data set with an included, pinned one gives way, unless their
+  correlation is supplied. In JSON, its `decided_by` is `"pinned"`. It then displaces nothing, so
+  those that it kept out may come in.
+- **Pins never let data count twice.** If two pinned results share a data set with no correlation
+  supplied, the preferences choose between them, and the reason says which preference decided.
+- A pin doesn't get a result past the screen, save one that's superseded, or pass to its replacement.
+- A pinned result is weighted and graded like any other, and named if retracting it would change the
+  band.
+- The list's order changes no report, nor does a repeated id. An unknown id refuses the submission,
+  and the first is named.
 
 ## Shared sources, and the breakdown
 A source, such as a calibration or a model, is fully correlated among the results that carry it, and
@@ -120,8 +139,8 @@ With `--json` too, the average gains `weights` (each with `id` and `weight`), `s
 ## How it decides
 1. **Screen.** A paper needs an accepted status and assumptions, an uncertainty and a data set.
 2. **Replacements.** It's superseded if one that passed the screen replaces it, even through others.
-3. **Overlaps.** The rest are taken in order of preference. One is excluded if it shares a data set
-   with one that's already in, and their correlation isn't supplied.
+3. **Overlaps.** The rest are taken in order of preference, the pinned ones first. One is excluded if
+   it shares a data set with one that's already in, and their correlation isn't supplied.
 4. **Average.** Generalized least squares, which is inverse-variance weighting if nothing is correlated.
 5. **Scale factor.** It's √(χ² / (N − 1)), to two places. The *precise* results are those whose
    uncertainty is at most 3·√N times the average's, which is the Particle Data Group's cutoff. Two or
@@ -142,7 +161,8 @@ NOTES.md has the finer rules.
 ## The library
 Add it with `stet add PATH/src/averaging you/averaging`. `review` returns a `Report`, or fails with a
 `Problem`. A report that has an `average` has a `breakdown` too. src/averaging/averaging.stet lists
-the types.
+the types. To pin results, set the `Policy`'s `pinned`. An `Overlap`'s `decided_by` is a `Decider`,
+which is `:pinned` or has a preference's name, and an unknown pin fails with `:unknown_pin(id)`.
 
 ```stet
 import you/averaging { Measurement, Paper, Policy }
@@ -166,27 +186,30 @@ fn main() {
 | What's proved | Where the proof stops |
 |-|-|
 | Every measurement appears exactly once, as included or as excluded with a reason. | |
-| No two included results name the same data set, unless their correlation is supplied, whatever sources they share. | It goes by the names that were given. |
+| No two included results name the same data set, unless their correlation is supplied, whatever sources they share and whatever is pinned. | It goes by the names that were given. |
 | Changing the values changes no verdict, so nothing is excluded for disagreeing. | Extreme values can get the whole submission refused. |
 | An included result passes the screen, and a reason from the screen is true. | Which of several true reasons is given |
 | A result that passes the screen is superseded exactly when one that passes it too replaces it, directly or through others. The reason names such a paper. | That the paper named is the nearest |
-| One that loses an overlap does share that data set, with no correlation, with the included result named. That's the most preferred included result that it conflicts with. It's better by the preference named, and ties on those before it. If none is named, they all tie and its id comes first. | Adding up an uncertainty's parts, and rounding the total to 12 digits |
+| One that loses an overlap does share that data set, with no correlation, with the included result named. That's the most preferred included result that it conflicts with, counting pinned ones first. If both or neither are pinned, it's better by the preference named, and ties on those before it. If none is named, they all tie and its id comes first. | Adding up an uncertainty's parts, and rounding the total to 12 digits |
+| A pinned result never loses an overlap to an unpinned one. An overlap is put down to a pin exactly when the loser is unpinned and conflicts with an included, pinned result, so never if there are no pins. | That the pins' order, or a repeated one, changes no report |
 | There's an average exactly when something is included. It gives the fit of the included values and uncertainties, each once, and an excluded value can't change it or its band. | The fit's arithmetic, and that each correlation and source reaches it |
 | There's a breakdown exactly when there's an average. It has one weight for each included result. Each source in it lists one result or more, and only included ones that carry it. | The weights' and parts' numbers, that no source or carrier is missed or repeated, and the order of the lists |
 | The average's uncertainty is never 0, and no included result's is infinite. | That's checked on every call, and the submission is refused if not. |
 | The band is what the policy's limits give the scale factor, and is ungraded just for one result. A larger factor never gets a better band. | Working out the scale factor and the scaled uncertainty |
 | The scale factor is never below that of all the included results, nor that of the precise ones. The factor, χ² and the degrees of freedom are the precise ones' exactly when their factor is strictly larger. | Which results are precise, and listing their ids |
 | If there's an average, a result is named exactly when resubmitting with it retracted gives another band, or numbers that can't be averaged. Its band and factor are the resubmission's, or none if that has no average. Those that it lets in and pushes out are the others whose inclusion changes. | That the lists are sorted, with no repeats. That if nothing is included, a retraction lets nothing in. |
-| A submission that gets a report has no repeated or unknown id, no correlation of a paper with itself, no two different correlations for one pair, and no two spellings of a data set or of a source. One that's refused for any of those really has it. | Which names count as two spellings |
+| A submission that gets a report has no id that two measurements have, no unknown id, even among the pins, no correlation of a paper with itself, no two different correlations for one pair, and no two spellings of a data set or of a source. One that's refused for any of those really has it, and an unknown pin that's named is the first. | Which names count as two spellings |
 | A submission that has none of those, and no circle of replacements, gets a report unless its numbers can't be averaged. Then either a float can't hold an included result's uncertainty, or a number of the average or of the fit without one result, or else the result that's blamed is included, and has a coefficient or a source in common with another that is. | That ordinary numbers don't overflow, and which correlations are possible. The proof would allow refusing any that isn't 0, and any common source. |
 
 **Only tested:**
-- Against a slow model, on random submissions with random band limits, shared sources and correlations
-  of any strength: which reason and which replacement is named, the ranking by uncertainty, the
-  average, its uncertainties, χ², which results are precise, the scale factor with and without each
-  result, the breakdown, the order of each list, and which correlations are possible.
+- Against a slow model, on random submissions with random band limits, pins, shared sources and
+  correlations of any strength: which reason and which replacement is named, the ranking by
+  uncertainty, the average, its uncertainties, χ², which results are precise, the scale factor with and
+  without each result, the breakdown, the order of each list, and which correlations are possible.
 - On random submissions: that their order and their sources' changes nothing, and that one with slips
   is refused exactly when it's unsound. Nothing proves that every circle of replacements is found.
+- On random submissions: that the pins' order or a repeated pin changes nothing, and that pinning
+  every result is the same as pinning none.
 - On random submissions, to within round-off: that the weights add up to 1 and give the average, that
   the parts add up to its uncertainty, and that a source which all carry alike isn't averaged away.
 - Against known answers: that the unit doesn't change how a scale factor is rounded or what ties with
