@@ -181,33 +181,69 @@ fn main() {
 ```
 
 ## What's proved, and what's tested
-**Proved** of `review`, whenever it returns a report or refuses. That it never panics isn't proved.
+**Proved** of the library's `review`, whenever it returns a report or refuses. That it never panics
+isn't proved. Nor is anything about the command, which reads the JSON and prints the report.
 
-| What's proved | Where the proof stops |
-|-|-|
-| Every measurement appears exactly once, as included or as excluded with a reason. | |
-| No two included results name the same data set, unless their correlation is supplied, whatever sources they share and whatever is pinned. | It goes by the names that were given. |
-| Changing the values changes no verdict, so nothing is excluded for disagreeing. | Extreme values can get the whole submission refused. |
-| An included result passes the screen, and a reason from the screen is true. | Which of several true reasons is given |
-| A result that passes the screen is superseded exactly when one that passes it too replaces it, directly or through others. The reason names such a paper. | That the paper named is the nearest |
-| One that loses an overlap does share that data set, with no correlation, with the included result named. That's the most preferred included result that it conflicts with, counting pinned ones first. If both or neither are pinned, it's better by the preference named, and ties on those before it. If none is named, they all tie and its id comes first. | Adding up an uncertainty's parts, and rounding the total to 12 digits |
-| A pinned result never loses an overlap to an unpinned one. An overlap is put down to a pin exactly when the loser is unpinned and conflicts with an included, pinned result, so never if there are no pins. | That the pins' order, or a repeated one, changes no report |
-| There's an average exactly when something is included. It gives the fit of the included values and uncertainties, each once, and an excluded value can't change it or its band. | The fit's arithmetic, and that each correlation and source reaches it |
-| There's a breakdown exactly when there's an average. It has one weight for each included result. Each source in it lists one result or more, and only included ones that carry it. | The weights' and parts' numbers, that no source or carrier is missed or repeated, and the order of the lists |
-| The average's uncertainty is never 0, and no included result's is infinite. | That's checked on every call, and the submission is refused if not. |
-| The band is what the policy's limits give the scale factor, and is ungraded just for one result. A larger factor never gets a better band. | Working out the scale factor and the scaled uncertainty |
-| The scale factor is never below that of all the included results, nor that of the precise ones. The factor, χ² and the degrees of freedom are the precise ones' exactly when their factor is strictly larger. | Which results are precise, and listing their ids |
-| If there's an average, a result is named exactly when resubmitting with it retracted gives another band, or numbers that can't be averaged. Its band and factor are the resubmission's, or none if that has no average. Those that it lets in and pushes out are the others whose inclusion changes. | That the lists are sorted, with no repeats. That if nothing is included, a retraction lets nothing in. |
-| A submission that gets a report has no id that two measurements have, no unknown id, even among the pins, no correlation of a paper with itself, no two different correlations for one pair, and no two spellings of a data set or of a source. One that's refused for any of those really has it, and an unknown pin that's named is the first. | Which names count as two spellings |
-| A submission that has none of those, and no circle of replacements, gets a report unless its numbers can't be averaged. Then either a float can't hold an included result's uncertainty, or a number of the average or of the fit without one result, or else the result that's blamed is included, and has a coefficient or a source in common with another that is. | That ordinary numbers don't overflow, and which correlations are possible. The proof would allow refusing any that isn't 0, and any common source. |
+*What's included*
+- Every measurement appears exactly once, as included or as excluded with a reason.
+- No two included results name the same data set, unless their correlation is supplied. Pins and
+  shared sources make no exception.
+- Changing the values changes no verdict, so nothing is excluded for disagreeing. Extreme values can
+  still get the whole submission refused.
+- An included result passes the screen, and a reason from the screen is true.
+- A result that passes the screen is superseded exactly when another that passes replaces it, directly
+  or through others. The reason names such a paper.
+- An overlap's reason is true. The two results *conflict*: they share the data set named, with no
+  correlation supplied. The winner is the highest ranked included result that the loser conflicts with.
+  The reason gives what first tells them apart: a pin, then each preference in turn, then their ids.
+- A pinned result never loses an overlap to an unpinned one, though it can lose to another pinned one.
+- An overlap's reason says `is pinned` exactly when the loser is unpinned, and conflicts with an
+  included result that's pinned.
 
-**Only tested:**
+*The average and its band*
+- There's an average exactly when something is included. Each included value and uncertainty goes into
+  its fit once, and an excluded value can't change the average or its band.
+- The band is what the policy's limits give the scale factor, so a larger factor never gets a better
+  band. An average is `ungraded` exactly when it has one result.
+- The scale factor is the larger of two: that of all the included results, and that of the precise
+  ones. χ² and the degrees of freedom come from the same results, or from all of them in a tie.
+- Every average has a breakdown, with one weight for each included result. Each source in it lists one
+  result or more, and only included ones that carry it.
+- In a report with an average, a result is named exactly when resubmitting with it retracted gives
+  another band, or numbers that can't be averaged. The band and factor without it are that
+  resubmission's, and so are the results that it lets in and pushes out.
+
+*Refusals*
+- These slips are always refused: an id that two measurements have, an unknown id or pin, a paper's
+  correlation with itself, two different correlations for one pair, and two spellings of a data set or
+  a source. A slip that's reported is really there, and an unknown pin that's named is the first.
+- Otherwise a submission is refused only for a circle of replacements, for overflow in averaging or
+  grading the included results, or for correlations. A result that's blamed for its correlations is
+  included, and has a coefficient or a source in common with another included one.
+
+**Where the proofs stop.** These are only tested:
+- **The arithmetic.** No number is proved right: not the average, its uncertainties, χ², the scale
+  factor or the breakdown. Nor is it proved that each correlation and source reaches the fit. The rules
+  above trust the program's own total uncertainties, and its choice of the precise results.
+- **Which numbers are refused.** The proofs would allow ordinary numbers to overflow, possible
+  correlations or a common source to be refused, and impossible correlations to be accepted.
+- **Which names count as two spellings.** Data under two names that aren't recognized as alike counts
+  twice.
+- **Which true reason is given** when the screen has several, and that the replacement named is the
+  nearest.
+- **Order.** That the order of the measurements, sources and pins changes no verdict or number, nor
+  does a repeated pin.
+- **The report's lists.** That they're sorted and have no repeats, that `graded_on` has the right ids,
+  and that the breakdown misses no source, or result that carries one.
+- **That every circle of replacements is found.**
+
+**How it's tested:**
 - Against a slow model, on random submissions with random band limits, pins, shared sources and
   correlations of any strength: which reason and which replacement is named, the ranking by
   uncertainty, the average, its uncertainties, χ², which results are precise, the scale factor with and
   without each result, the breakdown, the order of each list, and which correlations are possible.
 - On random submissions: that their order and their sources' changes nothing, and that one with slips
-  is refused exactly when it's unsound. Nothing proves that every circle of replacements is found.
+  is refused exactly when it's unsound.
 - On random submissions: that the pins' order or a repeated pin changes nothing, and that pinning
   every result is the same as pinning none.
 - On random submissions, to within round-off: that the weights add up to 1 and give the average, that
@@ -216,11 +252,10 @@ fn main() {
   the cutoff, and that total correlations are refused, whatever the ids.
 - Over Unicode's spaces, dashes, invisible characters and typographic forms: which spellings look alike.
 - By examples: overflow, reading JSON, and each sentence of the text report and of a refusal.
-  Nothing is proved of the command.
 
-**Checked at run time:** the ranges of the inputs, that the correlations are possible, that the
-results are finite, and that a circle of replacements really is one, before a submission is refused
-for it.
+**Checked on every call:** the inputs are in range, the correlations are possible, the average's numbers
+and each included uncertainty are finite, and the average's uncertainty isn't 0. If not, the submission
+is refused. A circle of replacements is checked to be one before a submission is refused for it.
 
 ## Speed
 Any 100 measurements of ordinary size take about a tenth of a second at most, a fifth if each has 20
