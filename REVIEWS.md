@@ -57,3 +57,62 @@ Each follows the written rules, but could hurt a user.
    to ± 0.71. Refuse a coefficient with a result that has no uncertainty of its own?
 6. **Data counts twice under other names,** as "Run II" beside "Run 2", or "Run 1+2" beside "Run 1".
    The report never lists the included data sets, so a reviewer can't see the slip there. List them?
+
+## 2027-01-08, at ebbcca5 (a second look at the same code)
+One new bug, at the edge of a band. The apostrophe bug above is still there.
+
+### Tried
+- The text report's numbers against the JSON's, with the breakdown, on 5,000 submissions in units from
+  1e-300 to 1e290, many at an edge of rounding. All matched.
+- 6,000 submissions with nearly total correlations, dominant sources, or uncertainties up to 1e20
+  apart, against a 150-digit model. The same ones were refused. Uncertainties and weights were right to
+  3e-7, and averages to 0.003 of their uncertainty.
+- 4,000 random webs of replacements, of which 1,140 had a circle. Their ids resembled fields (`value`,
+  `paper`) or needed escapes, and those with no circle were resent with their keys shuffled. Every
+  circle was refused, and the nearest replacement was always named.
+- Values with as many digits as the best known masses have, and more. Nulls, keys repeated through
+  escapes, odd band limits, line breaks and direction marks in an id or the unit, and the command's options.
+- The library, on known answers with a growing common source, and on 1,000 results that tie.
+- Speed: 500 with a mix of replacements, overlaps and sources (0.1 s), and 3,000 with five private
+  sources each (13 s). Beside overlapping pairs, a chain of 1,000 replacements takes 29 s, and 300 that
+  each replace all before them take 7 s. No real submission is like those.
+
+### Bug: for very precise values, the unit can choose the band
+These have the digits of the proton's mass in u.
+
+    {"policy": {"accepted_statuses": ["published"], "preferences": ["newest"]}, "measurements": [
+      {"id": "a", "year": 2020, "status": "published", "value": 1.0072764665789, "uncertainties": [1.2e-11], "data_sets": ["x"]},
+      {"id": "b", "year": 2021, "status": "published", "value": 1.0072764665990, "uncertainties": [1.6e-11], "data_sets": ["y"]}]}
+
+- **Right answer:** `strained` (1.01). They differ by 2.01e-11 ± 2e-11, so the factor is exactly 1.005,
+  which NOTES.md says rounds up. README.md says that the unit doesn't change how a factor is rounded.
+- **What it did:** `consistent` (1.00), with no `Scaled:` line. The same results in µu
+  (`1007276.4665789` ± `1.2e-5`, and `1007276.4665990` ± `1.6e-5`) are `strained` (1.01).
+- **At the other limit too.** With `b` at 1.0072764666190, it gives `strained` (2.00) for `discrepant` (2.01).
+- **How often:** it needs a factor that's halfway, so it's rare. Of 200 such pairs at the proton's
+  digits, 135 got the wrong band, and 169 at those of the electron's g/2. None did at the digits of the
+  electron's, muon's or proton's mass in MeV.
+
+The message of 894e258 says that halfway is handled for values up to about a billion times their
+uncertainty. Neither README.md nor NOTES.md has that limit, and real masses are past it.
+
+### For the owner to decide
+Each follows the written rules, or has none, but could hurt a user. The numbers go on from those above.
+
+7. **A replacement silently drops a correlation.** `a` (10 ± 1) and `b` (11 ± 1), on separate data and
+   correlated 0.9, are `discrepant` (2.24). Add `a2`, which replaces `a` with the same numbers and data
+   but doesn't repeat the coefficient. They're now `consistent` (0.71), and ± 0.97 has become ± 0.71.
+   The only hint is that `a2` is named, as `discrepant without it`. Warn of this?
+8. **A result stays in with no mention of its erratum.** If the erratum (14 ± 1) is a preprint, or names
+   no data set, `a` (10 ± 1) is averaged. The report gives the erratum's reason, but not that it corrects
+   an included result. Say so?
+9. **`replaces` written the wrong way round is believed.** A 1990 result (10 ± 1) that lists one of 2024
+   (14 ± 0.1) supersedes it. Refuse a replacement that's years older than what it replaces?
+10. **The band ignores how many results there are.** 6 ± 1 beside forty of 0 ± 1 is `consistent` (0.94),
+    with nothing named. Fifty results with χ² 180 for 49 degrees of freedom are only `strained`, while a
+    far likelier pair, with χ² 4.2 for 1, is `discrepant`. Show a probability, or the largest pull?
+11. **Digits that a float can't hold are dropped without warning.** 429228004229872.97 and
+    429228004229873.03, each ± 0.01, are `consistent` (0.00), though 2.97 and 3.03 are `discrepant` (4.24).
+    That's an optical clock's precision, far past any mass's. Refuse an uncertainty so small beside its value?
+12. **A result near zero can print as `-0.0 ± 1.0`,** as −0.01 ± 1 does. A weight never has that sign,
+    nor does a value with an exponent. Drop it here too?
