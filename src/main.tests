@@ -769,3 +769,19 @@ test "the first unknown pin is named" with scenarios {
   input = pinning(["run 1", "run 3", "Run 2"], runs_and_their_combination())
   expect_refusal(input, "the policy pins 'run 3', which wasn't submitted")
 }
+
+test "a curly apostrophe doesn't hide a common data set" with scenarios {
+  input = submission_of([
+    listing("a", 10.0, 1.0, ["ψ' scan"]),
+    listing("b", 11.0, 1.0, ["ψ\u{2019} scan"]),
+  ])
+  expect_refusal(input, "the data sets 'ψ' scan' and 'ψ\u{2019} scan' look like two spellings")
+}
+
+test "a double prime doesn't hide a common source" with scenarios {
+  input = submission_of([
+    sharing("a", 10.0, 0.1, `"ψ'' mass": 1`),
+    sharing("b", 11.0, 0.1, `"ψ\u2033 mass": 1`),
+  ])
+  expect_refusal(input, "the sources 'ψ'' mass' and 'ψ\u{2033} mass' look like two spellings")
+}
