@@ -1,3 +1,4 @@
+import random
 import ./papers { Coefficient }
 import ./samples { carrying, paper }
 
@@ -80,6 +81,58 @@ test "no other case or typographic form of a character hides an overlap" {
     typed = unicode.lower(unicode.nfkc(pasted))
     if typed != pasted { expect_two_spellings(typed, pasted) }
   }
+}
+
+// The ways to write each mark that README.md lists.
+const single_quotes: List<Text> = ["'", "\u{2018}", "\u{2019}", "\u{2032}", "\u{2BC}"]
+const double_quotes: List<Text> = ["\"", "\u{201C}", "\u{201D}", "\u{2033}"]
+const stars: List<Text> = ["*", "\u{2217}"]
+const slashes: List<Text> = ["/", "\u{2215}", "\u{2044}"]
+const minus_signs: List<Text> = ["", "-", "\u{2212}", "\u{2D7}"]
+
+fn groups_of_marks() -> List<List<Text>> {
+  pairs = single_quotes.flat_map(first => single_quotes.map(second => first + second))
+  [single_quotes, double_quotes + pairs, stars, slashes, minus_signs]
+}
+
+// Tries two names as data sets, and as sources.
+fn expect_refused_if(are_alike: Bool, a: Str, b: Str) {
+  on_data = [Paper { ..paper("a"), data_sets: [a] }, Paper { ..paper("b"), data_sets: [b] }]
+  with_sources = [
+    carrying("a", 0.0, 1.0, [(a, 1.0)]).paper,
+    carrying("b", 0.0, 1.0, [(b, 1.0)]).paper,
+  ]
+  if are_alike and a != b {
+    expect validate(on_data) fails :two_spellings(_, _)
+    expect validate(with_sources) fails :two_source_spellings(_, _)
+  } else {
+    validate(on_data)
+    validate(with_sources)
+  }
+}
+
+test "two marks look alike exactly when they're in the same group" {
+  groups = groups_of_marks()
+  ours = each(0..5)
+  theirs = each(0..5)
+  for a in groups[ours] {
+    for b in groups[theirs] { expect_refused_if(ours == theirs, "ψ{a} scan", "ψ{b} scan") }
+  }
+}
+
+test "names that differ only by look-alike marks are refused, however many and wherever" (
+  seed: u32,
+) {
+  var rng = random.new(seed), a = "", b = ""
+  groups = groups_of_marks() + [["D", "d"], ["2", "²"], ["\u{301}"]]
+  for _ in 0..rng.between(1, 8) {
+    group = groups[rng.below(groups.size)]
+    a += group[rng.below(group.size)]
+    b += group[rng.below(group.size)]
+  }
+
+  expect_refused_if(true, "ψ{a}", "ψ{b}")
+  expect_refused_if(true, "{a}ψ", "{b}ψ")
 }
 
 test "names that differ by a letter, an accent, a digit or another sign are different data sets" {
