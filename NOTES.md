@@ -27,6 +27,8 @@
 12. A pinned result never loses an overlap to an unpinned one.
 13. A submission with no pins, or an empty list of them, gets the report that the preferences alone
     give.
+14. Names that differ only by the look-alike marks in README.md never pass as separate data or
+    sources.
 
 ## Other rules
 - A measurement gets one reason, the first that applies: its status, an assumption, no uncertainty,

@@ -60,9 +60,18 @@ It has a `policy`, a list of `measurements`, and optionally a `unit` to print.
 
 A submission is refused whole for an unknown field, an id that two measurements have, an unknown id,
 a circle of replacements, correlations that are contradictory or total, numbers that overflow, a
-source that one measurement gives twice, or two data sets or two sources whose names differ only in
-case, spaces, dashes, minus signs, underscores, invisible characters or typographic forms, such as
-ligatures and superscripts.
+source that one measurement gives twice, or two spellings of a data set or of a source.
+
+Two names are *two spellings* if they differ only in case, spaces, dashes, the minus signs `−` (U+2212)
+and `˗` (U+02D7), underscores, invisible characters, forms that Unicode's NFKD makes plain, such as
+ligatures and superscripts, or marks from the same one of these groups:
+
+- `'`, `‘`, `’`, the prime `′` and `ʼ` (U+02BC)
+- `"`, `“`, `”`, `″`, and any two of the first group in a row
+- `*` and `∗` (U+2217)
+- `/`, `∕` (U+2215) and `⁄` (U+2044)
+
+So `ψ`, `ψ'` and `ψ''` are three names, and `D` and `D*` are two.
 
 **Give each data set one name.** Any other difference makes it other data, so papers on "Run II" and
 "Run 2" are both averaged, as if they didn't overlap. The same goes for sources.
@@ -250,7 +259,8 @@ isn't proved. Nor is anything about the command, which reads the JSON and prints
   the parts add up to its uncertainty, and that a source which all carry alike isn't averaged away.
 - Against known answers: that the unit doesn't change how a scale factor is rounded or what ties with
   the cutoff, and that total correlations are refused, whatever the ids.
-- Over Unicode's spaces, dashes, invisible characters and typographic forms: which spellings look alike.
+- Over Unicode's spaces, dashes, invisible characters and NFKD forms, and the marks listed above: which
+  spellings look alike.
 - By examples: overflow, reading JSON, and each sentence of the text report and of a refusal.
 
 **Checked on every call:** the inputs are in range, the correlations are possible, the average's numbers

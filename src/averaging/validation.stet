@@ -201,10 +201,17 @@ fn find_look_alikes(names: [Name]) -> (Text, Text)? {
 }
 
 // Text that's pasted from a paper brings ligatures and raised characters, which NFKD makes plain.
+// It also brings quotes, primes, stars and slashes that NFKD leaves as they are.
 fn spelling_key(name: Str) -> Text {
   var kept = ""
   for char in unicode.nfkd(name).chars {
-    if not is_separator(char) { kept.push_char(char) }
+    match char {
+      '\u{2018}' | '\u{2019}' | '\u{2032}' | '\u{2BC}' => kept.add("'")
+      '"' | '\u{201C}' | '\u{201D}' => kept.add("''")  // NFKD has split a double prime in two.
+      '\u{2217}' => kept.add("*")
+      '\u{2215}' | '\u{2044}' => kept.add("/")
+      else => if not is_separator(char) { kept.push_char(char) }
+    }
   }
 
   unicode.name_key(kept)
@@ -213,7 +220,7 @@ fn spelling_key(name: Str) -> Text {
 // A space, a dash, an underscore or a character that can't be seen.
 fn is_separator(char: Char) -> Bool {
   char.is_space()
-    or char is '\u{2212}' | '\u{2053}'  // the minus sign and the swung dash
+    or char is '\u{2212}' | '\u{2D7}' | '\u{2053}'  // two minus signs and the swung dash
     or unicode.category(char) is :dash_punctuation | :connector_punctuation | :control | :format
     or unicode.is_default_ignorable(char)
 }
