@@ -785,3 +785,69 @@ test "a double prime doesn't hide a common source" with scenarios {
   ])
   expect_refusal(input, "the sources 'ψ'' mass' and 'ψ\u{2033} mass' look like two spellings")
 }
+
+test "a nearly total correlation gets a caution" with scenarios {
+  input = submission_of([
+    listing("run 2", 103.0, 5.0, ["Run 2"]),
+    listing(
+      "combined",
+      100.1,
+      3.5,
+      ["Run 1", "Run 2"],
+      more: `, "correlations": {"run 1": 0.707, "run 2": 0.707}`,
+    ),
+    listing("run 1", 97.0, 5.0, ["Run 1"]),
+  ])
+  expect_report(input, """
+    Average: 102.5 ± 3.0
+    Scaled: 102.5 ± 3.6
+    Agreement: strained (scale factor 1.17, χ² 2.72 for 2 degrees of freedom)
+    Caution: check the correlations, which give a weight below -1 to run 1, run 2
+
+    Included (3)
+      run 2
+      combined
+      run 1
+
+    Excluded (0)
+
+    Removing one would change the band (3)
+      combined: consistent without it (scale factor 0.85)
+      run 1: consistent without it (scale factor 0.82)
+      run 2: consistent without it (scale factor 0.88)
+    """)
+  expect_field(input, "large_negative_weights", `["run 1","run 2"]`)
+}
+
+test "a weight of -1 gets no caution, and primes and stars tell names apart" with scenarios {
+  input = submission_of([
+    listing("a", 10.0, 4.0, ["ψ scan", "D run"], more: `, "correlations": {"b": 0.95}`),
+    listing("b", 11.0, 5.0, ["ψ' scan", "ψ'' scan", "D* run"]),
+  ])
+  expect_report(
+    input,
+    """
+      Average: 9.0 ± 3.6
+      Agreement: consistent (scale factor 0.58, χ² 0.33 for 1 degree of freedom)
+
+      Included (2)
+        a
+        b
+
+      Excluded (0)
+
+      Removing one would change the band (2)
+        a: ungraded without it
+        b: ungraded without it
+
+      Weights (2)
+        a: 2.000
+        b: -1.000
+
+      Uncertainty by source (1)
+        unshared: 3.61
+      """,
+    options: "--breakdown",
+  )
+  expect_field(input, "large_negative_weights", none)
+}
