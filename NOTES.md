@@ -29,6 +29,7 @@
     give.
 14. Names that differ only by the look-alike marks in README.md never pass as separate data or
     sources.
+15. A report has the caution exactly when its breakdown would show a weight below -1.000.
 
 ## Other rules
 - A measurement gets one reason, the first that applies: its status, an assumption, no uncertainty,

@@ -145,6 +145,15 @@ correlations contribute. The parts are unscaled, and add in quadrature to the un
 With `--json` too, the average gains `weights` (each with `id` and `weight`), `sources` (each with
 `name`, `uncertainty` and `results`, the sorted ids) and `unshared_uncertainty`.
 
+**A nearly total correlation can spoil the average.** Runs of 97 ± 5 and 103 ± 5 give 100.0 ± 3.5. Beside
+their combination, 100.1 ± 3.5, correlated 0.707 with each, they give 102.5 ± 3.0. So if any weight, as
+the breakdown shows it, is below -1.000, this line follows the Agreement line:
+
+    Caution: check the correlations, which give a weight below -1 to run 1, run 2
+
+Only then, the JSON average has those sorted ids as `large_negative_weights`. Neither needs
+`--breakdown`. The library's `Average` has the same field, which is otherwise `none`.
+
 ## How it decides
 1. **Screen.** A paper needs an accepted status and assumptions, an uncertainty and a data set.
 2. **Replacements.** It's superseded if one that passed the screen replaces it, even through others.

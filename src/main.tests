@@ -883,7 +883,7 @@ fn expect_true_caution(input: Str) -> List<Text> {
 }
 
 test "the caution begins where a weight rounds to -1.001" with scenarios {
-  weight = each(-0.9995, -1.0, -1.0004, -1.000499, -1.0005, -1.0006, -30.0)
+  weight = each(-0.9995, -1.0, -1.0004, -1.000499, -1.0005, -1.0006, -3.9)
   coefficient = (41.0 * weight - 16.0) / (40.0 * weight - 20.0)
   input = submission_of([
     listing("a", 10.0, 4.0, ["x"], more: `, "correlations": {"b": ` + "{coefficient}}"),

@@ -1,5 +1,5 @@
 // Writes a report for a person to read.
-import averaging { Average, Breakdown, Decider, Overlap, Pivotal, Reason, Report }
+import averaging { Average, Breakdown, Decider, Overlap, Pivotal, Reason, Report, Weight }
 import printf
 
 pub fn report_text(report: Report, unit: Str) -> Text {
@@ -38,14 +38,12 @@ fn breakdown_lines(breakdown: Breakdown, uncertainty: F64, unit: Str) -> List<Te
   })
 
   parts.push("unshared: {with_unit(value_text(breakdown.unshared_uncertainty, place), unit)}")
-  weights = breakdown.weights.map(each => "{each.id}: {weight_text(each.weight)}")
+  weights = breakdown.weights.map(each => "{each.id}: {weight_text(each)}")
   section("Weights", weights) + section("Uncertainty by source", parts)
 }
 
-// Round-off is dropped first, or equal weights of 0.0625 would show as both 0.062 and 0.063.
-fn weight_text(weight: F64) -> Text {
-  thousandths = (weight * 1000.0).round_to(6).round()
-  if thousandths == 0.0 { "0.000" } else { (thousandths / 1000.0).to_fixed(3) }
+fn weight_text(weight: Weight) -> Text {
+  if weight.rounded() == 0.0 { "0.000" } else { weight.rounded().to_fixed(3) }
 }
 
 fn section(title: Str, items: [Text]) -> List<Text> {
@@ -71,6 +69,10 @@ fn average_lines(average: Average, unit: Str) -> List<Text> {
   }
 
   lines.push("Agreement: {average.band.name} ({details} for {freedom} of freedom{among})")
+  if average.large_negative_weights is some(ids) {
+    lines.push("Caution: check the correlations, which give a weight below -1 to {ids.join(", ")}")
+  }
+
   lines
 }
 

@@ -161,7 +161,9 @@ test "an id can't forge a line" {
   ]
 }
 
-test weight_text {
+fn shown_weight(weight: F64) -> Text { weight_text(Weight { id: "a", weight }) }
+
+test shown_weight {
   1.0     => "1.000"
   0.0375  => "0.038"
   -0.0375 => "-0.038"

@@ -4,7 +4,7 @@
 pub module
 
 import ./agreement
-import ./breakdowns { break_down, is_breakdown_of }
+import ./breakdowns { break_down, is_breakdown_of, is_caution_for, large_negative_weights }
 import ./papers
 import ./pivots {
   are_only_in, band_of, find_pivotal, is_outcome, is_without, keeps_band, names_pivotal,
@@ -170,13 +170,18 @@ pub fn review(measurements: [Measurement], policy: Policy) -> Report fails Probl
   // Nothing else goes into it, which `excluded_values_change_nothing` relies on.
   claim if succeeds {
     summarize(included_in(measurements, result.entries), policy.band_limits) returns summary
-      and differ_only_in_who_is_named(result.average, summary)
+      and completes(result.average, summary, included_in(measurements, result.entries))
   }
 
   // An average comes with a breakdown, which is of the included results too.
   claim if succeeds { (result.breakdown is none) == (result.average is none) }
   claim if succeeds and result.breakdown is some(parts) {
     is_breakdown_of(parts, included_in(measurements, result.entries))
+  }
+
+  // There's a caution exactly when a weight rounds to below -1.000, and it names just those.
+  claim if succeeds and result.average is some(average) and result.breakdown is some(parts) {
+    is_caution_for(average.large_negative_weights, parts)
   }
 
   // What this means to a reviewer is in `named_as_resubmitting_shows`.
@@ -207,7 +212,9 @@ pub fn review(measurements: [Measurement], policy: Policy) -> Report fails Probl
   var breakdown: Breakdown? = none
   if edit summary is some(average) {
     average.pivotal = find_pivotal(all_papers, estimates, policy, all_verdicts, average.band)
-    breakdown = break_down(included, average.uncertainty)
+    parts = break_down(included, average.uncertainty)
+    average.large_negative_weights = large_negative_weights(parts)
+    breakdown = parts
   }
 
   entries = List.filled_by(all_papers.size, at => Entry {
@@ -222,6 +229,16 @@ pub fn review(measurements: [Measurement], policy: Policy) -> Report fails Probl
 spec fn differ_only_in_who_is_named(a: Average?, b: Average?) -> Bool {
   first = a else return b is none
   b is some(second) and identical(first, Average { ..second, pivotal: first.pivotal })
+}
+
+// Apart from who is named, `average` is `summary` with the caution that these results give it.
+spec fn completes(average: Average?, summary: Average?, included: [Estimate]) -> Bool {
+  plain = summary else return average is none
+  parts = break_down(included, plain.uncertainty)
+  differ_only_in_who_is_named(average, Average {
+    ..plain,
+    large_negative_weights: large_negative_weights(parts),
+  })
 }
 
 // A result is never excluded for disagreeing: whatever the values are, the verdicts are the same.

@@ -13,6 +13,10 @@ pub data Breakdown {
 // What a value is multiplied by in the average. A strong correlation can make it negative.
 pub data Weight { id: Text, weight: F64 }
 
+// The weight to the three places that are reported. Round-off is dropped first, or equal weights of
+// 0.0625 would show as both 0.062 and 0.063.
+pub fn Weight.rounded(self) -> F64 { (@weight * 1000.0).round_to(6).round() / 1000.0 }
+
 pub data SourcePart {
   name: Name,
   uncertainty: F64,
@@ -60,6 +64,26 @@ pub fn break_down(take included: List<Estimate>, uncertainty: F64) -> Breakdown 
     }),
     unshared_uncertainty: part_of(uncertainty, supplied.uncertainty_of_sum(own_moves)),
   }
+}
+
+// The ids whose weights are reported as below -1.000, or none if there aren't any.
+pub fn large_negative_weights(breakdown: Breakdown) -> List<Text>? {
+  claim is_caution_for(result, breakdown)
+
+  ids = breakdown.weights.filter(each => each.rounded() < -1.0).map(each => each.id)
+  if ids.is_empty() { none } else { ids }
+}
+
+pub spec fn is_caution_for(caution: List<Text>?, breakdown: Breakdown) -> Bool {
+  opaque
+  ids = caution else return every each in breakdown.weights { not (each.rounded() < -1.0) }
+  ids.size > 0
+    and (every each in breakdown.weights {
+      if each.rounded() < -1.0 { ids.has(each.id) }
+    })
+    and every id in ids {
+      any each in breakdown.weights { each.id == id and each.rounded() < -1.0 }
+    }
 }
 
 // Only round-off takes a fraction past 1, and a part that's larger than the whole could overflow.

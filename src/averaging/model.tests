@@ -315,6 +315,11 @@ fn expect_true_average(
   if average.graded_on is some(ids) { expect ids == ids_of(graded).sorted() }
   expect average.scale_factor == scale
   expect average.band == model_band(included, limits)
+
+  // A weight that's halfway to -1.001, to nine places, is shown as that.
+  far_below = ids_of(included).filter(id => model_weight(id, included) < -1.0005 + 5e-10)
+  expect average.large_negative_weights
+    == if far_below.is_empty() { none } else { far_below.sorted() }
 }
 
 fn model_weight(id: Str, included: [Measurement]) -> F64 {

@@ -31,6 +31,10 @@ pub data Average {
   // included ones. The factor, χ² and the degrees of freedom are then theirs.
   graded_on: List<Text>?,
   pivotal: List<Pivotal>,  // sorted by id
+
+  // The sorted ids of the results whose weights round to below -1.000, if there are any. A small
+  // change in the correlations can then move the average a long way.
+  large_negative_weights: List<Text>? = none,
 }
 
 pub fn papers_of(measurements: [Measurement]) -> List<Paper> {
@@ -184,7 +188,7 @@ pub spec fn prevents_average(problem: Problem, included: [Estimate]) -> Bool {
 }
 
 // Returns none if there's nothing to average. It leaves `pivotal` empty, since that depends on the
-// excluded measurements too.
+// excluded measurements too, and `large_negative_weights`, which a retraction has no use for.
 pub fn summarize(take included: List<Estimate>, limits: BandLimits) -> Average? {
   claim if succeeds { is_summary_of(result, old included, limits) }
   claim if fails problem { prevents_average(problem, old included) }
