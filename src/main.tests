@@ -910,3 +910,14 @@ test "a report has the caution exactly when its breakdown shows a weight below -
     expect counts.has(0) and counts.has(1) and counts.has(2)
   })
 }
+
+test "values whose difference a float can't hold are refused" with scenarios {
+  input = submission_of([
+    listing("b", 7.0, 0.01, ["data b"]).replace("7", "429228004229872.97"),
+    listing("a", 7.0, 0.01, ["data a"]).replace("7", "429228004229873.03"),
+  ])
+  expect_refusal(
+    input,
+    "'a' is too precise for its value, so subtract a common offset from the values",
+  )
+}
