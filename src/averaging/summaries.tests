@@ -1,3 +1,4 @@
+import random
 import ./averaging { Policy, review }
 import ./samples { paper, published_only }
 
@@ -157,4 +158,25 @@ test "an uncertainty that overflows only once the precise results' factor scales
   expect average(three).graded_on == ["a", "b"]
   three[1].value = 3e307
   expect average(three) fails :overflow
+}
+
+// The values have up to 19 digits, and whole numbers give the pair's exact scale factor.
+test "however many digits values have, they're refused or graded nearly right" (
+  seed: u32,
+  power: i8,
+) {
+  var rng = random.new(seed)
+  for digits in 1..=18 {
+    first = rng.between(-9 * 10.pow(digits - 1), 9 * 10.pow(digits - 1)) * 5
+    difference = rng.below(30)
+    pair = [in_unit("a", first, 3, power), in_unit("b", first + difference, 4, power)]
+    is_held = first.abs() < 300_000_000_000_500  // 3e14, to 12 digits
+    whole = average(pair) catch problem {
+      expect not is_held and "{problem}".starts_with("'a' is too precise")
+      continue
+    }
+
+    expect whole.scale_factor is some(factor) and factor.is_near(F64(difference) / 5.0, 0.015)
+    expect is_held
+  }
 }
