@@ -67,9 +67,11 @@
 - A discrepant set still gets its average. Whether to quote it is the reviewer's choice.
 - Overflow in the precise results' fit, or in the uncertainty that their factor scales, refuses the
   submission, as it does in the fit of them all.
+- A result that's too precise for its value is refused even if it's the only one included.
 - If fewer than two are included without a result, the band without it is `ungraded`. So both of two
   included results are named, unless others take their place. But if the one that's left has an
-  uncertainty that overflows, there's `no average without it`, since resubmitting would be refused.
+  uncertainty that overflows, or is too precise for its value, there's `no average without it`, since
+  resubmitting would be refused.
 - The text report shows at least two digits of an uncertainty, and the value to the same place. With
   an exponent, a value has no more digits than a float holds, and a null result is `0e-27 ± 1.1e-26`.
 - The tenth that a part of the breakdown is written beside is that of the uncertainty as it's shown

@@ -76,6 +76,15 @@ So `ψ`, `ψ'` and `ψ''` are three names, and `D` and `D*` are two.
 **Give each data set one name.** Any other difference makes it other data, so papers on "Run II" and
 "Run 2" are both averaged, as if they didn't overlap. The same goes for sources.
 
+**An included result's total uncertainty can't be below 1e-14 of its value's magnitude,** since lost
+digits could then hide a disagreement. A tie, to 12 significant digits, is accepted. If nothing else
+refuses the submission, the first such result by id does:
+
+    'a' is too precise for its value, so subtract a common offset from the values
+
+In the library, that's `:too_precise(id)`. If a retraction would let such a result in, the report says
+`no average without it`.
+
 ## Pinning results
 The preferences rank single results, so a combined paper at ± 4 displaces its two runs at ± 5 each,
 though together they give ± 3.5. With `"pinned": ["run 1", "run 2"]` in the policy, the runs are

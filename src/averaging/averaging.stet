@@ -86,7 +86,7 @@ pub fn review(measurements: [Measurement], policy: Policy) -> Report fails Probl
       )
   }
 
-  claim if fails :overflow | :impossible_correlations(_) {
+  claim if fails :overflow | :impossible_correlations(_) | :too_precise(_) {
     summarize(
       marked(estimates_of(measurements), inclusions(select(submitted, policy))),
       policy.band_limits,
@@ -167,7 +167,12 @@ pub fn review(measurements: [Measurement], policy: Policy) -> Report fails Probl
     is_summary_of(result.average, included_in(measurements, result.entries), policy.band_limits)
   }
 
-  // Nothing else goes into it, which `excluded_values_change_nothing` relies on.
+  // None of them is too precise for its value.
+  claim if succeeds {
+    every each in included_in(measurements, result.entries) { not each.is_too_precise }
+  }
+
+  // Nothing else goes into the average, which `excluded_values_change_nothing` relies on.
   claim if succeeds {
     summarize(included_in(measurements, result.entries), policy.band_limits) returns summary
       and completes(result.average, summary, included_in(measurements, result.entries))
@@ -263,8 +268,11 @@ pub proof fn excluded_values_change_nothing(a: [Measurement], b: [Measurement], 
   }
 
   values_decide_nothing(a, b, policy)
-  if review(a, policy) returns first {
+  if review(a, policy) returns first and review(b, policy) returns second {
     same_are_marked(estimates_of(a), estimates_of(b), listed_as_included(first.entries))
+    prove if differ_only_if_excluded(a, b, first.entries) {
+      identical(included_in(a, first.entries), included_in(b, second.entries))
+    }
   }
 }
 
@@ -299,15 +307,17 @@ pub proof fn named_as_resubmitting_shows(
 
   claim if review(a, policy) returns first
       and first.average is some(average)
-      and review(b, policy) fails :overflow | :impossible_correlations(_) {
+      and review(b, policy) fails :overflow | :impossible_correlations(_) | :too_precise(_) {
     any named in average.pivotal {
       named.id == id and named.band_without is none and named.scale_factor_without is none
     }
   }
 
   prove identical(retract(at, papers_of(a)), papers_of(b))
-  resubmission_averages_rest(a, b, at, policy)
-  report_describes_rest(a, at, policy)
+  if estimates_of(a) returns _ and estimates_of(b) returns _ {
+    resubmission_averages_rest(a, b, at, policy)
+    report_describes_rest(a, at, policy)
+  }
 }
 
 spec fn tells_difference(

@@ -58,8 +58,16 @@ test "there's no average without a result if the one that's left would be refuse
   expect named_in([measured("a", 0.0, 1.0, ["x"]), vague]) is [named] and named.band_without is none
 }
 
-test "a wild or overwhelming result leaves no trace when it's retracted" {
+test "nor is there if the one that's let in is too precise for its value" {
   (value, uncertainty) = each((1e30, 1.0), (1e30, 1e-30), (50.0, 1e-30))
+  var pair = [measured("new", 0.0, 1.0), measured("old", value, uncertainty)]
+  expect named_in(pair) fails :too_precise("old")
+  pair[0].paper.replaces = ["old"]
+  expect named_in(pair) is [named] and named.band_without is none and named.lets_in == ["old"]
+}
+
+test "a wild or overwhelming result leaves no trace when it's retracted" {
+  (value, uncertainty) = each((1e14, 1.0), (1e30, 1e16), (50.0, 5e-13), (0.0, 1e-30), (0.0, 1e-60))
   var three = [
     measured("a", value, uncertainty),
     measured("b", 10.0, 3.0),

@@ -11,6 +11,7 @@ pub type Problem =
   | two_source_spellings(a: Text, b: Text)
   | impossible_correlations(id: Text)
   | overflow
+  | too_precise(id: Text)
 
 Problem is Shown {
   fn text(self) -> Text {
@@ -28,6 +29,8 @@ Problem is Shown {
       :impossible_correlations(id) =>
         "the correlations of '{id}' with other included results are contradictory or total"
       :overflow => "the numbers are too large, too small or too far apart to average"
+      :too_precise(id) =>
+        "'{id}' is too precise for its value, so subtract a common offset from the values"
     }
   }
 }

@@ -1,5 +1,6 @@
 // Averages the included measurements, and grades their agreement.
 import ./agreement { Band, grade, is_precise, scale_factor, scaled_uncertainty, scatters_more }
+import ./digits { is_too_precise }
 import ./fitting { Fit, FitError, Reading, Sample }
 import ./papers { Paper }
 import ./pivots { Pivotal }
@@ -10,13 +11,15 @@ import ./sources { Sharing, share_a_source }
 pub type Value = F64 where it.is_finite(), "must be finite"
 pub data Measurement { paper: Paper, value: Value }
 
-// A measurement whose uncertainty has been added up once, for the many averages that it enters.
+// A measurement, with what's worked out once for the many averages that it enters.
 pub type Estimate {
   pub readonly paper: read Paper,
   pub readonly value: Value,
   pub readonly uncertainty: F64,
+  pub readonly is_too_precise: Bool,
 }
   claim identical(@uncertainty, @paper.total_uncertainty())
+  claim @is_too_precise == is_too_precise(@value, @uncertainty)
 
 pub data Average {
   value: F64,
@@ -51,10 +54,14 @@ pub fn estimates_of(measurements: [Measurement]) -> List<Estimate> {
       and identical(estimate.value, measurements[at].value)
   }
 
-  measurements.map(each => Estimate {
-    paper: each.paper,
-    value: each.value,
-    uncertainty: each.paper.total_uncertainty(),
+  measurements.map(each => {
+    uncertainty = each.paper.total_uncertainty()
+    Estimate {
+      paper: each.paper,
+      value: each.value,
+      uncertainty,
+      is_too_precise: is_too_precise(each.value, uncertainty),
+    }
   })
 }
 
@@ -177,12 +184,20 @@ spec fn is_correlated_in(id: Str, included: [Estimate]) -> Bool {
   }
 }
 
+spec fn is_first_too_precise(id: Str, included: [Estimate]) -> Bool {
+  (any each in included { each.paper.id == id and each.is_too_precise })
+    and every each in included {
+      if each.is_too_precise { id <= each.paper.id }
+    }
+}
+
 // Whether `problem` has grounds in these measurements' numbers.
 pub spec fn prevents_average(problem: Problem, included: [Estimate]) -> Bool {
   opaque
   match problem {
     :impossible_correlations(id) => is_correlated_in(id, included)
     :overflow => overflows(by_id(included))
+    :too_precise(id) => is_first_too_precise(id, included)
     else => false
   }
 }
@@ -210,8 +225,24 @@ pub fn summarize(take included: List<Estimate>, limits: BandLimits) -> Average? 
       and every each in old included { each.paper.total_uncertainty().is_finite() }
   }
 
+  claim if succeeds {
+    every each in old included { not each.is_too_precise }
+  }
+
   if included.is_empty() { return none }
-  average_of(by_id(included), limits)
+  too_precise = first_too_precise(included)
+  average = average_of(by_id(included), limits)  // Its refusals come first.
+  if too_precise is some(id) { fail Problem.too_precise(id) }
+  average
+}
+
+fn first_too_precise(included: [Estimate]) -> Text? {
+  claim match result {
+    some(id) => is_first_too_precise(id, included)
+    none => every each in included { not each.is_too_precise }
+  }
+
+  ids_of(included.filter(each => each.is_too_precise)).min()
 }
 
 // In a fixed order, even the round-off is the same however they were submitted.

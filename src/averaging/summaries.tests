@@ -180,3 +180,25 @@ test "however many digits values have, they're refused or graded nearly right" (
     expect is_held
   }
 }
+
+test "the total uncertainty decides whether a result is too precise" {
+  var lone = reading("a", -5e14, 3.0)
+  expect average([lone]) fails :too_precise("a")
+  lone.paper.shared_uncertainties["beam"] = -4.0
+  expect average([lone]).uncertainty == 5.0
+}
+
+test "the first result by id that's too precise is named, after any other refusal" {
+  var four = [
+    reading("c", 1.0, 1e-20),
+    reading("d", 1.0, 1.0),
+    reading("b", 1.0, 1e-15),
+    reading("a", 1.0, 1.0),
+  ]
+  expect average(four) fails :too_precise("b")
+  four[1].value = 1e200
+  expect average(four) fails :overflow
+  four[1].paper.correlations["c"] = 1.0
+  expect average(four) fails :impossible_correlations("d")
+  expect review(four, Policy { ..published_only(), pinned: ["e"] }) fails :unknown_pin("e")
+}

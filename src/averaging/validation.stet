@@ -95,7 +95,7 @@ pub spec fn is_slip_in(problem: Problem, papers: [Paper]) -> Bool {
     :two_spellings(a, b) => is_data_set(a, papers) and is_data_set(b, papers) and look_alike(a, b)
     :two_source_spellings(a, b) =>
       is_source(a, papers) and is_source(b, papers) and look_alike(a, b)
-    :unknown_pin(_) | :impossible_correlations(_) | :overflow => false
+    :unknown_pin(_) | :impossible_correlations(_) | :overflow | :too_precise(_) => false
   }
 }
 

@@ -8,6 +8,7 @@ proof fn resubmission_averages_rest(a: [Measurement], b: [Measurement], at: Size
   require is_retraction(papers_of(b), papers_of(a), at)
   require every i in 0..a.size { identical(a[i].value, b[i].value) }
   require select(papers_of(b), policy) returns _
+  require estimates_of(a) returns _, estimates_of(b) returns _
 
   claim identical(rest, marked(estimates_of(b), after))
   claim if review(b, policy) returns second {
