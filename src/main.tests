@@ -921,3 +921,47 @@ test "values whose difference a float can't hold are refused" with scenarios {
     "'a' is too precise for its value, so subtract a common offset from the values",
   )
 }
+
+test "a halfway factor rounds up at the digits of the proton's mass" with scenarios {
+  input = submission_of([
+    listing("a", 1.0072764665789, 1.2e-11, ["data a"]),
+    listing("b", 1.007276466599, 1.6e-11, ["data b"]),
+  ])
+  expect_report(input, """
+    Average: 1.0072764665861e+00 ± 9.6e-12
+    Scaled: 1.0072764665861e+00 ± 9.7e-12
+    Agreement: strained (scale factor 1.01, χ² 1.01 for 1 degree of freedom)
+
+    Included (2)
+      a
+      b
+
+    Excluded (0)
+
+    Removing one would change the band (2)
+      a: ungraded without it
+      b: ungraded without it
+    """)
+}
+
+test "a halfway factor rounds up at 15 digits, and at the other limit" with scenarios {
+  input = submission_of([
+    listing("a", 1.00115965218059, 1.2e-12, ["data a"]),
+    listing("b", 1.0011596521846, 1.6e-12, ["data b"]),
+  ])
+  expect_report(input, """
+    Average: 1.00115965218203e+00 ± 9.6e-13
+    Scaled: 1.0011596521820e+00 ± 1.9e-12
+    Agreement: discrepant (scale factor 2.01, χ² 4.02 for 1 degree of freedom)
+
+    Included (2)
+      a
+      b
+
+    Excluded (0)
+
+    Removing one would change the band (2)
+      a: ungraded without it
+      b: ungraded without it
+    """)
+}
