@@ -202,3 +202,43 @@ test "the first result by id that's too precise is named, after any other refusa
   expect average(four) fails :impossible_correlations("d")
   expect review(four, Policy { ..published_only(), pinned: ["e"] }) fails :unknown_pin("e")
 }
+
+// Each pair's difference has an uncertainty of 200, so an odd one gives a factor that's halfway.
+fn pairs_apart_by(difference: Int, first: Int, power: Int) -> List<List<Measurement>> {
+  plain: List<Measurement> = [
+    in_unit("a", first, 120, power),
+    in_unit("b", first + difference, 160, power),
+  ]
+  var sharing = copy plain, correlated = copy plain
+  for edit each in sharing {
+    each.paper.shared_uncertainties["beam"] = F64.from_decimal(7000, power)
+  }
+
+  for edit each in correlated { each.paper.uncertainties = [F64.from_decimal(1000, power)] }
+  correlated[0].paper.correlations["b"] = 0.98
+  [plain, sharing, correlated]
+}
+
+test "values of up to 15 digits are graded as written, in any unit and in every factor" (
+  seed: u32,
+) {
+  var rng = random.new(seed)
+  for digits in 3..=15 {
+    power = rng.between(-300, 290)
+    difference = rng.below(500)
+
+    // Some pairs are on either side of a power of ten.
+    least = 10.pow(digits - 1)
+    first = if rng.chance(0.2) { least - 7 } else { rng.between(least, 10 * least - 500) }
+    sign = if rng.chance(0.5) { 1 } else { -1 }
+    exact = F64.from_decimal((difference + 1) / 2, -2)
+    vague = in_unit("c", sign * first, 1_000_000, power)
+    outlier = in_unit("c", sign * (first - 1_000_000), 100, power)
+    for pair in pairs_apart_by(sign * difference, sign * first, power) {
+      expect average(pair).scale_factor == exact
+      expect average(pair + [vague]).scale_factor == exact
+      expect average(pair + [outlier], BandLimits { strained: 3.0 }).pivotal is [named]
+        and named.scale_factor_without == exact
+    }
+  }
+}
