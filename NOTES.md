@@ -30,6 +30,8 @@
 14. Names that differ only by the look-alike marks in README.md never pass as separate data or
     sources.
 15. A report has the caution exactly when its breakdown would show a weight below -1.000.
+16. For values of up to 15 significant digits, the unit doesn't decide which way a halfway scale
+    factor rounds.
 
 ## Other rules
 - A measurement gets one reason, the first that applies: its status, an assumption, no uncertainty,
@@ -64,6 +66,7 @@
 - A strong correlation can put the average outside the range of the values, as least squares does.
 - A scale factor that's halfway between two hundredths, to within a millionth, rounds up. The rounded
   factor is what's graded, so a limit of 0.999 acts as 0.99.
+- A value is taken as the shortest decimal that reads as its float, in the library too.
 - A discrepant set still gets its average. Whether to quote it is the reviewer's choice.
 - Overflow in the precise results' fit, or in the uncertainty that their factor scales, refuses the
   submission, as it does in the fit of them all.

@@ -76,6 +76,11 @@ So `ψ`, `ψ'` and `ψ''` are three names, and `D` and `D*` are two.
 **Give each data set one name.** Any other difference makes it other data, so papers on "Run II" and
 "Run 2" are both averaged, as if they didn't overlap. The same goes for sources.
 
+**Values of up to 15 significant digits are graded as written,** in every scale factor, so the unit
+doesn't decide which way a halfway factor rounds. A longer value may lose its further digits. The fit
+still uses floats, so round-off can decide the last digit of a factor above a billion, of a large one
+with a nearly total correlation, or in a unit that puts the uncertainties below 1e-308.
+
 **An included result's total uncertainty can't be below 1e-14 of its value's magnitude,** since lost
 digits could then hide a disagreement. A tie, to 12 significant digits, is accepted. If nothing else
 refuses the submission, the first such result by id does:

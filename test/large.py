@@ -88,6 +88,12 @@ n = 3000 * SCALE
 independent = [measurement(i, value=i % 7, uncertainties=[1 if i else 100] * 20) for i in range(n)]
 assert cpu_seconds("independent, with uncertainties in 20 parts", independent, n) < 10 * SCALE ** 2
 
+# So it does if they have 15 digits, and are all as precise as is allowed.
+finest = [measurement(i, value=float(f"{10**14 + 4 * (i % 2)}e-14"), uncertainties=[1e-14])
+          for i in range(n)]
+assert cpu_seconds("at the limit of precision", finest, n) < 10 * SCALE ** 2
+assert math.isclose(review("graded as written", finest)[1]["chi_squared"], 4 * n)
+
 # And to about a second for any 100, even if half of them each let another in.
 n = 100
 rivals = [measurement(i, value=i % 7, uncertainties=[1 if i > 1 else 1000],

@@ -23,3 +23,21 @@ test "exactly 1e-14 of a value is accepted, even if its 13th digit is a final 5"
 test "no uncertainty is too precise for a value of 0" {
   expect not is_too_precise(each(0.0, -0.0), 5e-324)
 }
+
+// These come from exact fractions.
+test "a remainder is what reading a value as a float took from it" {
+  (value, exact) = each(
+    (0.0, 0.0),
+    (0.5, 0.0),
+    (0.1, -5.551115123125783e-18),
+    (-1.0072764665789, 2.0465425768634306e-17),
+    (1e23, 8388608.0),
+    (1.7976931348623157e308, -8.145274237317043e290),
+    (5e-324, 0.0),
+  )
+  expect remainder_of(value).is_near(exact, 1e-12 * exact.abs())
+}
+
+test "any value has a remainder, which is less than a float's last place" (value: Value) {
+  expect remainder_of(value).abs() <= value.abs() * F64.epsilon()
+}

@@ -3,8 +3,20 @@ import ./whitening { Whitener }
 
 pub data Reading {
   value: F64,
+  remainder: F64 = 0.0,  // the part of the value that's too fine for its float to hold
   uncertainty: F64,
   is_independent: Bool = false,  // It's known to be correlated with no earlier one.
+}
+
+// The floats of close values differ exactly, which leaves room for their remainders.
+fn Reading.minus(self, other: Reading) -> F64 {
+  (@value - other.value) + @correction(@remainder - other.remainder)
+}
+
+// A remainder that's far too small to move a scale factor is left out. It would only stir the
+// round-off of ordinary values, which decides the last digit of an average that's printed halfway.
+fn Reading.correction(self, remainder: F64) -> F64 {
+  if remainder.abs() < 1e-12 * @uncertainty { 0.0 } else { remainder }
 }
 
 pub data Fit { value: F64, uncertainty: F64, chi_squared: F64, count: Size }
@@ -73,10 +85,10 @@ fn Sample.origin(self) -> Reading {
 fn Sample.solve(self) -> Fit {
   origin = @origin()
   slopes = @whitened(reading => origin.uncertainty / reading.uncertainty)
-  var pulls = @whitened(reading => (reading.value - origin.value) / reading.uncertainty)
+  var pulls = @whitened(reading => reading.minus(origin) / reading.uncertainty)
   shift = project_out(slopes, edit pulls)
   Fit {
-    value: origin.value + shift * origin.uncertainty,
+    value: origin.value + (origin.correction(origin.remainder) + shift * origin.uncertainty),
     uncertainty: origin.uncertainty / dot(slopes, slopes).sqrt(),
     chi_squared: dot(pulls, pulls),
     count: @readings.size,

@@ -45,6 +45,20 @@ test "values that agree to twelve digits keep their differences" {
   expect is_close(fit.chi_squared, 4.0)
 }
 
+test "remainders count in the value and in χ², unless they're negligible" {
+  var pair = [
+    Reading { value: 1.0, remainder: 1e-16, uncertainty: 1e-14 },
+    Reading { value: 1.0 + 2.0 * F64.epsilon(), remainder: -1e-16, uncertainty: 2e-14 },
+  ]
+  fit = Sample.new(pair, (_, _) => 0.0).fit()
+  expect fit.value == 1.0 + F64.epsilon()
+  expect is_close(fit.chi_squared, (2.0 * F64.epsilon() - 2e-16).powi(2) / 5e-28)
+
+  for edit reading in pair { reading.uncertainty = 0.001 }
+  expect Sample.new(pair, (_, _) => 0.0).fit()
+    == sample(pair.map(each => (each.value, 0.001))).fit()
+}
+
 test "correlations that no errors could have, or that leave nothing to average, are refused" {
   three = [(1.0, 1.0), (2.0, 1.0), (3.0, 1.0)]
   expect sample(three, each(1.0, -1.0)) fails :impossible_correlations(1)

@@ -1,6 +1,6 @@
 // Averages the included measurements, and grades their agreement.
 import ./agreement { Band, grade, is_precise, scale_factor, scaled_uncertainty, scatters_more }
-import ./digits { is_too_precise }
+import ./digits { is_too_precise, remainder_of }
 import ./fitting { Fit, FitError, Reading, Sample }
 import ./papers { Paper }
 import ./pivots { Pivotal }
@@ -17,9 +17,11 @@ pub type Estimate {
   pub readonly value: Value,
   pub readonly uncertainty: F64,
   pub readonly is_too_precise: Bool,
+  remainder: F64,
 }
   claim identical(@uncertainty, @paper.total_uncertainty())
   claim @is_too_precise == is_too_precise(@value, @uncertainty)
+  claim identical(@remainder, remainder_of(@value))
 
 pub data Average {
   value: F64,
@@ -61,6 +63,7 @@ pub fn estimates_of(measurements: [Measurement]) -> List<Estimate> {
       value: each.value,
       uncertainty,
       is_too_precise: is_too_precise(each.value, uncertainty),
+      remainder: remainder_of(each.value),
     }
   })
 }
@@ -256,6 +259,7 @@ pub fn by_id(take measurements: List<Estimate>) -> List<Estimate> {
 spec fn are_readings_of(readings: [Reading], included: [Estimate]) -> Bool {
   readings.size == included.size and every at, reading in readings {
     identical(reading.value, F64(included[at].value))
+      and identical(reading.remainder, included[at].remainder)
       and identical(reading.uncertainty, included[at].paper.total_uncertainty())
   }
 }
@@ -325,6 +329,7 @@ fn readings_of(included: [Estimate]) -> List<Reading> {
   correlated = correlated_ids(included)
   included.map(each => Reading {
     value: each.value,
+    remainder: each.remainder,
     uncertainty: each.uncertainty,
     is_independent: not correlated.has(each.paper.id),
   })
