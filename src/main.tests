@@ -965,3 +965,34 @@ test "a halfway factor rounds up at 15 digits, and at the other limit" with scen
       b: ungraded without it
     """)
 }
+
+test "an average that shows as zero has no minus sign" with scenarios {
+  input = submission_of([
+    listing("a", -0.01, 1.0, ["data a"], more: `, "replaces": ["old"]`),
+    listing("old", 3.0, 1e-15, ["data old"]),
+  ])
+  expect_report(input, """
+    Average: 0.0 ± 1.0
+    Agreement: ungraded (a single result)
+
+    Included (1)
+      a
+
+    Excluded (1)
+      old: superseded by a
+
+    Removing one would change the band (1)
+      a: no average without it; lets in old
+    """)
+}
+
+test "nor has a weight that's too small for a float, in JSON" with scenarios {
+  input = submission_of([
+    listing("a", 0.0, 1e-200, ["x"], more: `, "correlations": {"b": 0.5}`),
+    listing("b", 0.0, 1e200, ["x"]),
+  ])
+  with_tool(() => {
+    report = json.parse(run_command("--json --breakdown", input: input).stdout)
+    expect report.at("average").at("weights").item(1).json() == `{"id":"b","weight":0}`
+  })
+}

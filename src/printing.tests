@@ -195,3 +195,8 @@ test "a source's name can't forge a line" {
   expect report_text(report, "").lines().last_items(2)
     == ["  x\u{FFFD}  unshared: 0.300 (1 result)", "  unshared: 0.400"]
 }
+
+test "a thousand degrees of freedom have no comma" {
+  average = Average { ..scattered(1.0, :consistent), degrees_of_freedom: 1199 }
+  expect average_lines(average, "")[1].ends_with(" for 1199 degrees of freedom)")
+}
