@@ -200,3 +200,39 @@ test "a thousand degrees of freedom have no comma" {
   average = Average { ..scattered(1.0, :consistent), degrees_of_freedom: 1199 }
   expect average_lines(average, "")[1].ends_with(" for 1199 degrees of freedom)")
 }
+
+test "a value has a minus sign exactly when it shows as below zero" (digits: i16) {
+  power = each(-16..=10)
+  for smaller in 0..9 {
+    text = quantity_text(F64.from_decimal(digits, power - smaller), F64.from_decimal(1, power), "")
+    expect text.cut(' ').0.to_float() is some(shown) and text.starts_with("-") == (shown < 0.0)
+  }
+}
+
+type Many = Int where 3 <= it <= 3000
+
+test "every count in a report is written in plain digits" (count: Many) {
+  ids = List<Text>.filled(count, "a")
+  report = Report {
+    entries: ids.map(id => Entry { id, verdict: :included })
+      + ids.map(id => Entry { id, verdict: :excluded(:no_data_set) }),
+    average: Average {
+      ..scattered(3.0, :discrepant),
+      degrees_of_freedom: count,
+      graded_on: ids,
+      pivotal: ids.map(id => named(id, none, none)),
+    },
+    breakdown: Breakdown {
+      weights: ids.map(id => Weight { id, weight: 0.5 }),
+      sources: [SourcePart { name: "beam", uncertainty: 0.3, results: ids }],
+      unshared_uncertainty: 0.4,
+    },
+  }
+
+  // Four sections have the count, as do the degrees of freedom, the precise results and the source.
+  expect report_text(report, "")
+      .words()
+      .list()
+      .count(word => word.trim_prefix("(").trim_suffix(")") == "{count}")
+    == 7
+}
