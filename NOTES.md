@@ -77,6 +77,7 @@
   resubmitting would be refused.
 - The text report shows at least two digits of an uncertainty, and the value to the same place. With
   an exponent, a value has no more digits than a float holds, and a null result is `0e-27 ± 1.1e-26`.
+- A number that shows as zero has no minus sign, and a count has no commas.
 - The tenth that a part of the breakdown is written beside is that of the uncertainty as it's shown
   to two digits. So beside ± 0.99 a part always has three places.
 - A weight that's halfway between two thousandths, to nine places, is shown rounded away from zero.

@@ -34,7 +34,7 @@ fn breakdown_lines(breakdown: Breakdown, uncertainty: F64, unit: Str) -> List<Te
   place = last_place_of(uncertainty) - 1
   var parts = breakdown.sources.map(source => {
     part = with_unit(value_text(source.uncertainty, place), unit)
-    "{source.name}: {part} ({source.results.size.with_noun("result", "results")})"
+    "{source.name}: {part} ({count_text(source.results.size, "result")})"
   })
 
   parts.push("unshared: {with_unit(value_text(breakdown.unshared_uncertainty, place), unit)}")
@@ -42,8 +42,11 @@ fn breakdown_lines(breakdown: Breakdown, uncertainty: F64, unit: Str) -> List<Te
   section("Weights", weights) + section("Uncertainty by source", parts)
 }
 
-fn weight_text(weight: Weight) -> Text {
-  if weight.rounded() == 0.0 { "0.000" } else { weight.rounded().to_fixed(3) }
+fn weight_text(weight: Weight) -> Text { decimal_text(weight.rounded(), 3) }
+
+// Unlike `with_noun`, this writes no commas.
+fn count_text(count: Size, noun: Str) -> Text {
+  if count == 1 { "1 {noun}" } else { "{count} {noun}s" }
 }
 
 fn section(title: Str, items: [Text]) -> List<Text> {
@@ -60,7 +63,7 @@ fn average_lines(average: Average, unit: Str) -> List<Text> {
     lines.push("Scaled: {quantity_text(average.value, average.scaled_uncertainty, unit)}")
   }
 
-  freedom = average.degrees_of_freedom.with_noun("degree", "degrees")
+  freedom = count_text(average.degrees_of_freedom, "degree")
   details = "scale factor {scale.to_fixed(2)}, χ² {average.chi_squared.to_fixed(2)}"
   among: Text = if average.graded_on is some(ids) {
     ", among the {ids.size} most precise"
@@ -135,7 +138,13 @@ fn value_text(value: F64, last_place: Int) -> Text {
 
 // Returns none if that place is far enough from the point to need an exponent.
 fn fixed_text(number: F64, last_place: Int) -> Text? {
-  if -12 <= last_place <= 6 { number.to_fixed(max(-last_place, 0)) } else { none }
+  if -12 <= last_place <= 6 { decimal_text(number, max(-last_place, 0)) } else { none }
+}
+
+// Unlike `to_fixed`, this gives no minus sign to a number that shows as zero.
+fn decimal_text(number: F64, places: Int) -> Text {
+  written = number.to_fixed(places)
+  if written.to_float() == 0.0 { written.trim_prefix("-") } else { written }
 }
 
 // Writes a number with an exponent, down to the digit that's worth 10 to the power `last_place`.

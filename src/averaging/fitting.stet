@@ -103,7 +103,7 @@ pub fn Sample.influences(self) -> List<Influence> {
   precision = dot(slopes, slopes)
   solved = @whitener.regression_weights(slopes)  // the inverse correlations, times the ratios
   List.filled_by(solved.size, at => Influence {
-    weight: solved[at] * ratios[at] / precision,
+    weight: solved[at] * ratios[at] / precision + 0.0,  // Adding 0 turns -0 into 0.
     leverage: solved[at] / precision.sqrt(),
   })
 }
