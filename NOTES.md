@@ -1,10 +1,9 @@
 # Notes
 
 ## Open questions
-- What should happen when two pinned results share a data set, with no correlation supplied? A pinned
-  result is to be included, but rule 1 forbids including both. For now the preferences choose between
-  them, and the other's reason names the preference that decided. Refusing the submission would also
-  keep the rule.
+- Does rule 16 have to hold where the fit's own round-off passes a millionth? README.md lists those
+  cases, such as a scale factor above a billion. For now it doesn't, since that would take a slower
+  fit with more digits than a float's.
 
 ## Rules that must always hold
 1. No two included results share a data set, unless their correlation is supplied. A common source
@@ -40,6 +39,7 @@
   superseded. An overlap's names the most preferred of the included results that it conflicts with,
   or of the pinned ones among them, if there are any.
 - An unpinned result's reason says `is pinned` of a pinned one, even if that would have won anyway.
+- When two pinned results conflict, the loser's reason doesn't mention the pins.
 - A pin has to match an id exactly, so a blank one is unknown. A slip in the measurements is reported
   before an unknown pin.
 - A replacement that passes the screen supersedes, even if it then loses an overlap, which can leave

@@ -88,7 +88,8 @@ refuses the submission, the first such result by id does:
     'a' is too precise for its value, so subtract a common offset from the values
 
 In the library, that's `:too_precise(id)`. If a retraction would let such a result in, the report says
-`no average without it`.
+`no average without it`. The limit goes by the total, so subtract an offset too if values of more than
+15 digits have a dominant source or a strong correlation.
 
 ## Pinning results
 The preferences rank single results, so a combined paper at ± 4 displaces its two runs at ± 5 each,
@@ -185,10 +186,22 @@ Only then, the JSON average has those sorted ids as `large_negative_weights`. Ne
    `retracted` would give another band, or `no average`. Its line lists those that its retraction
    `lets in`, and the others that it `pushes out`.
 
-Results just inside the cutoff can still dilute a disagreement. 10 ± 3 and 20 ± 5 are `strained`, but
-`consistent` beside 12 ± 15 and 13 ± 15.
-
 NOTES.md has the finer rules.
+
+## What the report won't warn you of
+- **Imprecise results can still dilute a disagreement.** 10 ± 3 and 20 ± 5 are `strained`, but
+  `consistent` beside 12 ± 15 and 13 ± 15, which are just inside the cutoff. Those far outside it
+  dilute too if only one result is precise, and a common source widens the cutoff.
+- **The band ignores how many results there are.** 6 ± 1 beside forty of 0 ± 1 is `consistent`, with
+  nothing named.
+- **A pinned result's data can go unused,** if its replacement supersedes it and then loses an overlap.
+- **A replacement doesn't inherit correlations.** Repeat them, or they're dropped.
+- **A result stays in if its erratum fails the screen,** and nothing says that the erratum corrects it.
+- **`replaces` is believed,** even if it has an old result supersede a newer one.
+- **A coefficient with a result that has no uncertainty of its own adds nothing,** but still lets the
+  two share a data set.
+- **The included data sets aren't listed,** so check their names yourself. "Run 1+2" doesn't overlap
+  "Run 1".
 
 ## The library
 Add it with `stet add PATH/src/averaging you/averaging`. `review` returns a `Report`, or fails with a
@@ -241,6 +254,8 @@ isn't proved. Nor is anything about the command, which reads the JSON and prints
   ones. χ² and the degrees of freedom come from the same results, or from all of them in a tie.
 - Every average has a breakdown, with one weight for each included result. Each source in it lists one
   result or more, and only included ones that carry it.
+- `large_negative_weights` is there exactly when a weight in the breakdown rounds to below -1.000, and
+  has just those ids. The rounding, and the printed caution, are only tested.
 - In a report with an average, a result is named exactly when resubmitting with it retracted gives
   another band, or numbers that can't be averaged. The band and factor without it are that
   resubmission's, and so are the results that it lets in and pushes out.
@@ -249,6 +264,8 @@ isn't proved. Nor is anything about the command, which reads the JSON and prints
 - These slips are always refused: an id that two measurements have, an unknown id or pin, a paper's
   correlation with itself, two different correlations for one pair, and two spellings of a data set or
   a source. A slip that's reported is really there, and an unknown pin that's named is the first.
+- No result that's too precise for its value is averaged. One that's refused as such is the first by id
+  of the included ones that are.
 - Otherwise a submission is refused only for a circle of replacements, for overflow in averaging or
   grading the included results, or for correlations. A result that's blamed for its correlations is
   included, and has a coefficient or a source in common with another included one.
@@ -256,9 +273,11 @@ isn't proved. Nor is anything about the command, which reads the JSON and prints
 **Where the proofs stop.** These are only tested:
 - **The arithmetic.** No number is proved right: not the average, its uncertainties, χ², the scale
   factor or the breakdown. Nor is it proved that each correlation and source reaches the fit. The rules
-  above trust the program's own total uncertainties, and its choice of the precise results.
+  above trust the program's own total uncertainties, and its choice of the precise results. That values
+  are graded as written is only tested too.
 - **Which numbers are refused.** The proofs would allow ordinary numbers to overflow, possible
-  correlations or a common source to be refused, and impossible correlations to be accepted.
+  correlations or a common source to be refused, and impossible correlations to be accepted. They
+  trust the program's test of what's too precise, and don't say that other refusals come before it.
 - **Which names count as two spellings.** Data under two names that aren't recognized as alike counts
   twice.
 - **Which true reason is given** when the screen has several, and that the replacement named is the
@@ -273,22 +292,28 @@ isn't proved. Nor is anything about the command, which reads the JSON and prints
 - Against a slow model, on random submissions with random band limits, pins, shared sources and
   correlations of any strength: which reason and which replacement is named, the ranking by
   uncertainty, the average, its uncertainties, χ², which results are precise, the scale factor with and
-  without each result, the breakdown, the order of each list, and which correlations are possible.
+  without each result, the breakdown, the caution, the order of each list, and which correlations are
+  possible.
 - On random submissions: that their order and their sources' changes nothing, and that one with slips
   is refused exactly when it's unsound.
 - On random submissions: that the pins' order or a repeated pin changes nothing, and that pinning
   every result is the same as pinning none.
 - On random submissions, to within round-off: that the weights add up to 1 and give the average, that
   the parts add up to its uncertainty, and that a source which all carry alike isn't averaged away.
-- Against known answers: that the unit doesn't change how a scale factor is rounded or what ties with
-  the cutoff, and that total correlations are refused, whatever the ids.
+- Against known answers: that the unit doesn't change how a scale factor is rounded, for values of up
+  to 15 digits, or what ties with the cutoff or the limit of 1e-14. Also that independent results with
+  longer values are refused or graded nearly right, and that total correlations are refused, whatever
+  the ids.
+- By reading reports back: that the caution matches the printed weights, that no zero has a minus sign,
+  and that no count has a comma.
 - Over Unicode's spaces, dashes, invisible characters and NFKD forms, and the marks listed above: which
   spellings look alike.
 - By examples: overflow, reading JSON, and each sentence of the text report and of a refusal.
 
 **Checked on every call:** the inputs are in range, the correlations are possible, the average's numbers
-and each included uncertainty are finite, and the average's uncertainty isn't 0. If not, the submission
-is refused. A circle of replacements is checked to be one before a submission is refused for it.
+and each included uncertainty are finite, the average's uncertainty isn't 0, and no included result is
+too precise. If not, the submission is refused. A circle of replacements is checked to be one before a
+submission is refused for it.
 
 ## Speed
 Any 100 measurements of ordinary size take about a tenth of a second at most, a fifth if each has 20

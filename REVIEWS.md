@@ -1,4 +1,6 @@
 # Reviews
+Both bugs below have since been fixed, as have points 3, 11 and 12. The owner has kept the other points
+as they are, and README.md covers them.
 
 ## 2027-01-08, at ae1e8ce (after pinned results)
 One bug, in how names are compared. None was found in pinning or in the arithmetic.
