@@ -5,6 +5,8 @@ pub module
 
 import ./agreement
 import ./breakdowns { break_down, is_breakdown_of, is_caution_for, large_negative_weights }
+import ./estimates { Estimate, estimates_of, gather_included, marked, same_are_marked }
+import ./measurements { papers_of }
 import ./papers
 import ./pivots {
   are_only_in, band_of, find_pivotal, is_outcome, is_without, keeps_band, names_pivotal,
@@ -13,10 +15,7 @@ import ./policies
 import ./problems
 import ./retractions { inclusions, is_retraction, retract }
 import ./selection { comes_first, displaces, double_counts, fits_replacements, fits_screen, select }
-import ./summaries {
-  Estimate, estimates_of, gather_included, is_summary_of, marked, papers_of, prevents_average,
-  same_are_marked, summarize,
-}
+import ./summaries { is_summary_of, prevents_average, summarize }
 import ./validation {
   are_submitted, check_pins, fit_together, is_slip_in, is_slip_in_pins, is_sound, validate,
 }
@@ -25,8 +24,8 @@ import ./verdicts
 part proofs/averaging
 
 // What a reviewer supplies.
-pub type Measurement = summaries.Measurement
-pub type Value = summaries.Value
+pub type Measurement = measurements.Measurement
+pub type Value = measurements.Value
 pub type Paper = papers.Paper
 pub type Name = papers.Name
 pub type Year = papers.Year

@@ -1,7 +1,7 @@
 // What's lost when a value that was written in decimal is held as a float.
 import printf
+import ./measurements { Value }
 import ./papers { to_12_digits }
-import ./summaries { Value }
 
 // Whether the uncertainty is below 1e-14 of the value's magnitude, and doesn't tie with that to 12
 // digits. The digits that a float drops could then hide a disagreement.

@@ -1,10 +1,11 @@
 // Finds the measurements that decide the band, by retracting each in turn.
 import ./agreement { Band }
+import ./estimates { Estimate, gather_included, marked }
 import ./papers { Paper }
 import ./policies { BandLimits, Policy }
 import ./retractions { inclusions, inclusions_without, retract }
 import ./selection { select }
-import ./summaries { Average, Estimate, gather_included, marked, summarize }
+import ./summaries { Average, summarize }
 import ./validation { has_distinct_ids }
 import ./verdicts { Verdict }
 

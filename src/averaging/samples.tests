@@ -1,7 +1,7 @@
 // Starting points that tests change a field or two of.
+import ./measurements { Measurement, Value }
 import ./papers { Name, Paper, Shift, Uncertainty }
 import ./policies { Policy }
-import ./summaries { Measurement, Value }
 
 // A published paper that has a data set to itself.
 pub fn paper(id: Str) -> Paper {

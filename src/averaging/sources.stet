@@ -1,7 +1,7 @@
 // The sources of uncertainty that results share, and the correlations that those bring. Sizes are
 // kept as fractions of a result's total uncertainty, so that products of them fit in any unit.
+import ./estimates { Estimate }
 import ./papers { Name, Paper }
-import ./summaries { Estimate }
 
 pub data Source { name: Name, carriers: List<Carrier> }  // The carriers are in order of position.
 

@@ -1,27 +1,12 @@
 // Averages the included measurements, and grades their agreement.
 import ./agreement { Band, grade, is_precise, scale_factor, scaled_uncertainty, scatters_more }
-import ./digits { is_too_precise, remainder_of }
+import ./estimates { Estimate, by_id, ids_of }
 import ./fitting { Fit, FitError, Reading, Sample }
 import ./papers { Paper }
 import ./pivots { Pivotal }
 import ./policies { BandLimits }
 import ./problems { Problem }
 import ./sources { Sharing, share_a_source }
-
-pub type Value = F64 where it.is_finite(), "must be finite"
-pub data Measurement { paper: Paper, value: Value }
-
-// A measurement, with what's worked out once for the many averages that it enters.
-pub type Estimate {
-  pub readonly paper: read Paper,
-  pub readonly value: Value,
-  pub readonly uncertainty: F64,
-  pub readonly is_too_precise: Bool,
-  remainder: F64,
-}
-  claim identical(@uncertainty, @paper.total_uncertainty())
-  claim @is_too_precise == is_too_precise(@value, @uncertainty)
-  claim identical(@remainder, remainder_of(@value))
 
 pub data Average {
   value: F64,
@@ -40,69 +25,6 @@ pub data Average {
   // The sorted ids of the results whose weights round to below -1.000, if there are any. A small
   // change in the correlations can then move the average a long way.
   large_negative_weights: List<Text>? = none,
-}
-
-pub fn papers_of(measurements: [Measurement]) -> List<Paper> {
-  claim result.size == measurements.size
-  claim every at, paper in result { identical(paper, measurements[at].paper) }
-
-  measurements.map(measurement => measurement.paper)
-}
-
-pub fn estimates_of(measurements: [Measurement]) -> List<Estimate> {
-  claim result.size == measurements.size
-  claim every at, estimate in result {
-    identical(estimate.paper, measurements[at].paper)
-      and identical(estimate.value, measurements[at].value)
-  }
-
-  measurements.map(each => {
-    uncertainty = each.paper.total_uncertainty()
-    Estimate {
-      paper: each.paper,
-      value: each.value,
-      uncertainty,
-      is_too_precise: is_too_precise(each.value, uncertainty),
-      remainder: remainder_of(each.value),
-    }
-  })
-}
-
-// The estimates that `is_included` marks.
-pub spec fn marked(estimates: [Estimate], is_included: [Bool]) -> [Estimate] {
-  claim result.size <= estimates.size
-
-  last = estimates.size - 1
-  if last < 0 { return [] }
-  before = marked(estimates[..last], is_included)
-  if last < is_included.size and is_included[last] { before + [estimates[last]] } else { before }
-}
-
-pub proof fn same_are_marked(a: [Estimate], b: [Estimate], is_included: [Bool]) {
-  claim if a.size == b.size
-      and a.size <= is_included.size
-      and every at in 0..a.size { not is_included[at] or identical(a[at], b[at]) } {
-    identical(marked(a, is_included), marked(b, is_included))
-  }
-
-  if a.size > 0 and b.size > 0 {
-    same_are_marked(a[..a.size - 1], b[..b.size - 1], is_included)
-  }
-}
-
-pub fn gather_included(estimates: [Estimate], is_included: [Bool]) -> List<Estimate> {
-  from estimates
-  proved require is_included.size == estimates.size
-  claim identical(result, marked(estimates, is_included))
-
-  var included = List<Estimate>()
-  for at, estimate in estimates {
-    invariant identical(included, marked(estimates[..at], is_included))
-
-    if is_included[at] { included.push(estimate) }
-  }
-
-  included
 }
 
 // The average gives the value and the uncertainty of `fit`, and the agreement of `graded`.
@@ -248,14 +170,6 @@ fn first_too_precise(included: [Estimate]) -> Text? {
   ids_of(included.filter(each => each.is_too_precise)).min()
 }
 
-// In a fixed order, even the round-off is the same however they were submitted.
-pub fn by_id(take measurements: List<Estimate>) -> List<Estimate> {
-  claim is_permutation(result, old measurements) and result.size == (old measurements).size
-
-  measurements.sort_by(measurement => measurement.paper.id[..])
-  measurements
-}
-
 spec fn are_readings_of(readings: [Reading], included: [Estimate]) -> Bool {
   readings.size == included.size and every at, reading in readings {
     identical(reading.value, F64(included[at].value))
@@ -367,8 +281,6 @@ fn fit_of(included: [Estimate]) -> Fit {
 fn precise_among(included: [Estimate], fit: Fit) -> List<Estimate> {
   included.filter(each => is_precise(each.uncertainty, fit))
 }
-
-fn ids_of(included: [Estimate]) -> List<Text> { included.map(each => Text(each.paper.id)) }
 
 fn average_of(included: [Estimate], limits: BandLimits) -> Average {
   claim if fails :overflow { overflows(included) }

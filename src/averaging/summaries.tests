@@ -1,5 +1,5 @@
 import random
-import ./averaging { Policy, review }
+import ./averaging { Measurement, Policy, Value, review }
 import ./samples { paper, published_only }
 
 // Measurements "0", "1" and so on, each with an uncertainty of 1.
