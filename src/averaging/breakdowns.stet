@@ -1,8 +1,8 @@
 // What each result and each source contributes to an average.
+import ./correlations { sample_of, supplied_sample }
 import ./estimates { Estimate, by_id }
 import ./papers { Name }
 import ./sources { carries, own_fraction, sources_of }
-import ./summaries { sample_of, supplied_sample }
 
 // The parts of the uncertainty are unscaled, and add up to it in quadrature.
 pub data Breakdown {

@@ -1,5 +1,5 @@
 import random
-import ./averaging { Measurement, Policy, Value, review }
+import ./averaging { Measurement, Paper, Policy, Uncertainty, Value, review }
 import ./samples { paper, published_only }
 
 // Measurements "0", "1" and so on, each with an uncertainty of 1.
@@ -75,7 +75,7 @@ test "an uncertainty that a float can't hold is refused" {
   expect average(pair) fails :overflow
 }
 
-fn reading(id: Str, value: Value, uncertainty: papers.Uncertainty) -> Measurement {
+fn reading(id: Str, value: Value, uncertainty: Uncertainty) -> Measurement {
   Measurement { paper: Paper { ..paper(id), uncertainties: [uncertainty] }, value }
 }
 
