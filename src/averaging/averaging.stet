@@ -4,6 +4,7 @@
 pub module
 
 import ./agreement
+import ./averages
 import ./breakdowns { break_down, is_breakdown_of, is_caution_for, large_negative_weights }
 import ./estimates { Estimate, estimates_of, gather_included, marked, same_are_marked }
 import ./measurements { papers_of }
@@ -43,9 +44,9 @@ pub type Verdict = verdicts.Verdict
 pub type Reason = verdicts.Reason
 pub type Overlap = verdicts.Overlap
 pub type Decider = verdicts.Decider
-pub type Average = summaries.Average
+pub type Average = averages.Average
 pub type Band = agreement.Band
-pub type Pivotal = pivots.Pivotal
+pub type Pivotal = averages.Pivotal
 pub type Breakdown = breakdowns.Breakdown
 pub type Weight = breakdowns.Weight
 pub type SourcePart = breakdowns.SourcePart

@@ -1,22 +1,14 @@
 // Finds the measurements that decide the band, by retracting each in turn.
 import ./agreement { Band }
+import ./averages { Average, Pivotal }
 import ./estimates { Estimate, gather_included, marked }
 import ./papers { Paper }
 import ./policies { BandLimits, Policy }
 import ./retractions { inclusions, inclusions_without, retract }
 import ./selection { select }
-import ./summaries { Average, summarize }
+import ./summaries { summarize }
 import ./validation { has_distinct_ids }
 import ./verdicts { Verdict }
-
-// A measurement, included or not, whose retraction would change the band or leave no average.
-pub data Pivotal {
-  id: Text,
-  band_without: Band?,         // This is none if those then included can't be averaged.
-  scale_factor_without: F64?,  // So is this, and also if they're ungraded.
-  lets_in: List<Text>,         // the sorted ids of those that become included
-  pushes_out: List<Text>,      // the sorted ids of the others that stop being included
-}
 
 // A submission with nothing included counts as ungraded.
 pub spec fn band_of(summary: Average?) -> Band { summary?.band else :ungraded }

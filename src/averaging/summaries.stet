@@ -1,118 +1,11 @@
 // Averages the included measurements, and grades their agreement.
 import ./agreement { Band, grade, is_precise, scale_factor, scaled_uncertainty, scatters_more }
+import ./averages { Average }
 import ./correlations { is_correlated_in, sample_of }
 import ./estimates { Estimate, by_id, ids_of }
 import ./fitting { Fit }
-import ./pivots { Pivotal }
 import ./policies { BandLimits }
 import ./problems { Problem }
-
-pub data Average {
-  value: F64,
-  uncertainty: F64,
-  scaled_uncertainty: F64,  // widened by the scale factor, if that's above 1
-  chi_squared: F64,
-  degrees_of_freedom: Size,
-  scale_factor: F64?,  // This is none for a single result.
-  band: Band,
-
-  // The sorted ids of the precise results, if their scale factor is larger than that of all the
-  // included ones. The factor, χ² and the degrees of freedom are then theirs.
-  graded_on: List<Text>?,
-  pivotal: List<Pivotal>,  // sorted by id
-
-  // The sorted ids of the results whose weights round to below -1.000, if there are any. A small
-  // change in the correlations can then move the average a long way.
-  large_negative_weights: List<Text>? = none,
-}
-
-// The average gives the value and the uncertainty of `fit`, and the agreement of `graded`.
-spec fn reports_fits(average: Average, fit: Fit, graded: Fit, limits: BandLimits) -> Bool {
-  identical(average.value, fit.value)
-    and identical(average.uncertainty, fit.uncertainty)
-    and identical(
-      average.scaled_uncertainty,
-      scaled_uncertainty(fit.uncertainty, average.scale_factor),
-    )
-    and identical(average.chi_squared, graded.chi_squared)
-    and average.degrees_of_freedom == graded.count - 1
-    and identical(average.scale_factor, scale_factor(graded))
-    and average.band == grade(average.scale_factor, limits)
-}
-
-spec fn is_below(scale: F64?, other: F64?) -> Bool {
-  scale is some(ours) and other is some(theirs) and ours < theirs
-}
-
-// It's graded on the precise results exactly when there are two or more, with a larger factor.
-spec fn is_average_of(average: Average, fit: Fit, precise: [Estimate], limits: BandLimits) -> Bool {
-  if precise.size >= 2
-      and fit_of(precise) returns own
-      and is_below(scale_factor(fit), scale_factor(own)) {
-    reports_fits(average, fit, own, limits) and average.graded_on == ids_of(precise)
-  } else {
-    reports_fits(average, fit, fit, limits) and average.graded_on is none
-  }
-}
-
-// The average's scale factor isn't below that of these results alone, if they have one.
-spec fn covers_scatter(average: Average, results: [Estimate]) -> Bool {
-  results.size < 2
-    or (fit_of(results) returns fit and not is_below(average.scale_factor, scale_factor(fit)))
-}
-
-spec fn summarizes(average: Average, included: [Estimate], limits: BandLimits) -> Bool {
-  included.size > 0
-    and fit_of(included) returns fit
-    and is_average_of(average, fit, precise_among(included, fit), limits)
-    and covers_scatter(average, included)
-    and covers_scatter(average, precise_among(included, fit))
-}
-
-pub spec fn is_summary_of(summary: Average?, included: [Estimate], limits: BandLimits) -> Bool {
-  opaque
-  average = summary else return included.size == 0
-  summarizes(average, by_id(included), limits)
-}
-
-// A float can't hold a reading's uncertainty, or a number of their fit.
-spec fn fit_overflows(included: [Estimate]) -> Bool {
-  included.size > 0 and sample_of(included) returns sample and sample.fit() fails
-}
-
-// A float can't hold these results' own fit, or `fit`'s uncertainty once their factor scales it.
-spec fn grading_overflows(results: [Estimate], fit: Fit) -> Bool {
-  results.size >= 2
-    and (fit_overflows(results)
-      or (fit_of(results) returns own
-        and not scaled_uncertainty(fit.uncertainty, scale_factor(own)).is_finite()))
-}
-
-spec fn overflows(included: [Estimate]) -> Bool {
-  included.size > 0
-    and (fit_overflows(included)
-      or (fit_of(included) returns fit
-        and (grading_overflows(included, fit)
-          or grading_overflows(precise_among(included, fit), fit))))
-}
-
-spec fn is_first_too_precise(id: Str, included: [Estimate]) -> Bool {
-  (any each in included { each.paper.id == id and each.is_too_precise })
-    and every each in included {
-      if each.is_too_precise { id <= each.paper.id }
-    }
-}
-
-// Whether `problem` has grounds in these measurements' numbers.
-pub spec fn prevents_average(problem: Problem, included: [Estimate]) -> Bool {
-  opaque
-  match problem {
-    :impossible_correlations(id) => is_correlated_in(id, included)
-    :overflow => overflows(by_id(included))
-    :too_precise(id) => is_first_too_precise(id, included)
-    else => false
-  }
-}
 
 // Returns none if there's nothing to average. It leaves `pivotal` empty, since that depends on the
 // excluded measurements too, and `large_negative_weights`, which a retraction has no use for.
@@ -148,13 +41,42 @@ pub fn summarize(take included: List<Estimate>, limits: BandLimits) -> Average? 
   average
 }
 
-fn first_too_precise(included: [Estimate]) -> Text? {
-  claim match result {
-    some(id) => is_first_too_precise(id, included)
-    none => every each in included { not each.is_too_precise }
+// The value and its uncertainty come from all the results. Their agreement is graded on the precise
+// ones alone if those scatter more, so that imprecise results don't dilute a disagreement.
+fn average_of(included: [Estimate], limits: BandLimits) -> Average {
+  claim if fails :overflow { overflows(included) }
+  claim if fails :impossible_correlations(id) { is_correlated_in(id, included) }
+  claim if succeeds {
+    summarizes(result, included, limits)
+      and result.scaled_uncertainty.is_finite()
+      and every each in included { each.paper.total_uncertainty().is_finite() }
   }
 
-  ids_of(included.filter(each => each.is_too_precise)).min()
+  fit = fit_of(included)
+  var graded = fit, graded_on: List<Text>? = none
+  precise = precise_among(included, fit)
+  if 2 <= precise.size < included.size {
+    precise_fit = fit_of(precise)
+    if scatters_more(precise_fit, fit) {
+      graded = precise_fit
+      graded_on = ids_of(precise)
+    }
+  }
+
+  scale = scale_factor(graded)
+  widened = scaled_uncertainty(fit.uncertainty, scale)
+  if not widened.is_finite() { fail Problem.overflow }
+  Average {
+    value: fit.value,
+    uncertainty: fit.uncertainty,
+    scaled_uncertainty: widened,
+    chi_squared: graded.chi_squared,
+    degrees_of_freedom: graded.count - 1,
+    scale_factor: scale,
+    band: grade(scale, limits),
+    graded_on,
+    pivotal: [],
+  }
 }
 
 fn fit_of(included: [Estimate]) -> Fit {
@@ -175,38 +97,99 @@ fn precise_among(included: [Estimate], fit: Fit) -> List<Estimate> {
   included.filter(each => is_precise(each.uncertainty, fit))
 }
 
-fn average_of(included: [Estimate], limits: BandLimits) -> Average {
-  claim if fails :overflow { overflows(included) }
-  claim if fails :impossible_correlations(id) { is_correlated_in(id, included) }
-  claim if succeeds {
-    summarizes(result, included, limits)
-      and result.scaled_uncertainty.is_finite()
-      and every each in included { each.paper.total_uncertainty().is_finite() }
+fn first_too_precise(included: [Estimate]) -> Text? {
+  claim match result {
+    some(id) => is_first_too_precise(id, included)
+    none => every each in included { not each.is_too_precise }
   }
 
-  fit = fit_of(included)
-  var graded = fit, graded_on: List<Text>? = none
-  precise = precise_among(included, fit)
-  if 2 <= precise.size < included.size {
-    own = fit_of(precise)
-    if scatters_more(own, fit) {
-      graded = own
-      graded_on = ids_of(precise)
+  ids_of(included.filter(each => each.is_too_precise)).min()
+}
+
+// The average gives the value and the uncertainty of `fit`, and the agreement of `graded`.
+spec fn reports_fits(average: Average, fit: Fit, graded: Fit, limits: BandLimits) -> Bool {
+  identical(average.value, fit.value)
+    and identical(average.uncertainty, fit.uncertainty)
+    and identical(
+      average.scaled_uncertainty,
+      scaled_uncertainty(fit.uncertainty, average.scale_factor),
+    )
+    and identical(average.chi_squared, graded.chi_squared)
+    and average.degrees_of_freedom == graded.count - 1
+    and identical(average.scale_factor, scale_factor(graded))
+    and average.band == grade(average.scale_factor, limits)
+}
+
+spec fn is_below(scale: F64?, other: F64?) -> Bool {
+  scale is some(ours) and other is some(theirs) and ours < theirs
+}
+
+// It's graded on the precise results exactly when there are two or more, with a larger factor.
+spec fn is_average_of(average: Average, fit: Fit, precise: [Estimate], limits: BandLimits) -> Bool {
+  if precise.size >= 2
+      and fit_of(precise) returns precise_fit
+      and is_below(scale_factor(fit), scale_factor(precise_fit)) {
+    reports_fits(average, fit, precise_fit, limits) and average.graded_on == ids_of(precise)
+  } else {
+    reports_fits(average, fit, fit, limits) and average.graded_on is none
+  }
+}
+
+// The average's scale factor isn't below that of these results alone, if they have one.
+spec fn covers_scatter(average: Average, results: [Estimate]) -> Bool {
+  results.size < 2
+    or (fit_of(results) returns fit and not is_below(average.scale_factor, scale_factor(fit)))
+}
+
+spec fn summarizes(average: Average, included: [Estimate], limits: BandLimits) -> Bool {
+  included.size > 0
+    and fit_of(included) returns fit
+    and is_average_of(average, fit, precise_among(included, fit), limits)
+    and covers_scatter(average, included)
+    and covers_scatter(average, precise_among(included, fit))
+}
+
+pub spec fn is_summary_of(summary: Average?, included: [Estimate], limits: BandLimits) -> Bool {
+  opaque
+  average = summary else return included.size == 0
+  summarizes(average, by_id(included), limits)
+}
+
+// A float can't hold a reading's uncertainty, or a number of their fit.
+spec fn fit_overflows(included: [Estimate]) -> Bool {
+  included.size > 0 and sample_of(included) returns sample and sample.fit() fails
+}
+
+// A float can't hold the fit of these results, or `fit`'s uncertainty once their factor scales it.
+spec fn grading_overflows(results: [Estimate], fit: Fit) -> Bool {
+  results.size >= 2
+    and (fit_overflows(results)
+      or (fit_of(results) returns graded
+        and not scaled_uncertainty(fit.uncertainty, scale_factor(graded)).is_finite()))
+}
+
+spec fn overflows(included: [Estimate]) -> Bool {
+  included.size > 0
+    and (fit_overflows(included)
+      or (fit_of(included) returns fit
+        and (grading_overflows(included, fit)
+          or grading_overflows(precise_among(included, fit), fit))))
+}
+
+spec fn is_first_too_precise(id: Str, included: [Estimate]) -> Bool {
+  (any each in included { each.paper.id == id and each.is_too_precise })
+    and every each in included {
+      if each.is_too_precise { id <= each.paper.id }
     }
-  }
+}
 
-  scale = scale_factor(graded)
-  widened = scaled_uncertainty(fit.uncertainty, scale)
-  if not widened.is_finite() { fail Problem.overflow }
-  Average {
-    value: fit.value,
-    uncertainty: fit.uncertainty,
-    scaled_uncertainty: widened,
-    chi_squared: graded.chi_squared,
-    degrees_of_freedom: graded.count - 1,
-    scale_factor: scale,
-    band: grade(scale, limits),
-    graded_on,
-    pivotal: [],
+// Whether `problem` has grounds in these measurements' numbers.
+pub spec fn prevents_average(problem: Problem, included: [Estimate]) -> Bool {
+  opaque
+  match problem {
+    :impossible_correlations(id) => is_correlated_in(id, included)
+    :overflow => overflows(by_id(included))
+    :too_precise(id) => is_first_too_precise(id, included)
+    else => false
   }
 }

@@ -1,5 +1,5 @@
 import random
-import ./averaging { Measurement, Paper, Policy, Uncertainty, Value, review }
+import ./averaging { Measurement, Paper, Pivotal, Policy, Uncertainty, Value, review }
 import ./samples { paper, published_only }
 
 // Measurements "0", "1" and so on, each with an uncertainty of 1.
