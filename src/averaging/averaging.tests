@@ -1,4 +1,4 @@
-import ./samples { paper, published_only }
+import ./fixtures { paper, published_only }
 
 test "excluded results don't touch the average" {
   measurements = [

@@ -1,13 +1,13 @@
 import random
 import ./averaging { Measurement, Report, review }
 import ./model { add_sources, random_measurements, random_policy, strengthen_correlations }
-import ./samples { carrying, published_only }
+import ./fixtures { measured, published_only }
 
 test "a breakdown follows the textbook formulas, in any unit" {
   unit = each(1.0, 1e-300, 1e300)
   var pair = [
-    carrying("muons", 0.0, 2.0 * unit, [("beam", 3.0 * unit)]),
-    carrying("electrons", 0.0, unit, [("beam", unit)]),
+    measured("muons", 0.0, 2.0 * unit, [("beam", 3.0 * unit)]),
+    measured("electrons", 0.0, unit, [("beam", unit)]),
   ]
   pair[0].paper.correlations["electrons"] = 0.5
   breakdown = review(pair, published_only()).breakdown else panic("both are included")
@@ -22,7 +22,7 @@ test "a breakdown follows the textbook formulas, in any unit" {
 
 test "a lone result's parts are its own, however small one is beside another" {
   own = each(0.0, 1e-200, 1e-10)
-  expect review([carrying("a", 5.0, own, [("beam", -1.0)])], published_only()).breakdown
+  expect review([measured("a", 5.0, own, [("beam", -1.0)])], published_only()).breakdown
     == Breakdown {
       weights: [Weight { id: "a", weight: 1.0 }],
       sources: [SourcePart { name: "beam", uncertainty: 1.0, results: ["a"] }],
@@ -32,8 +32,8 @@ test "a lone result's parts are its own, however small one is beside another" {
 
 test "a part is right even if a weight times a size would overflow" {
   pair = [
-    carrying("a", 0.0, 1e306, [("beam", 1.5e308)]),
-    carrying("b", 0.0, 1e306, [("beam", 1.6e308)]),
+    measured("a", 0.0, 1e306, [("beam", 1.5e308)]),
+    measured("b", 0.0, 1e306, [("beam", 1.6e308)]),
   ]
   breakdown = review(pair, published_only()).breakdown else panic("both are included")
   expect breakdown.weights[0].weight.is_near(1601.0 / 102.0, 1e-9)

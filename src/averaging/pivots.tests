@@ -1,26 +1,16 @@
 import random
-import ./averaging { Measurement, Name, Report, Uncertainty, Value, review }
+import ./averaging { Measurement, Report, review }
 import ./model { add_sources, random_measurements, random_policy }
-import ./samples { paper, published_only }
+import ./fixtures { average, measured }
 
-fn measured(id: Str, value: Value, uncertainty: Uncertainty, shares: [Name] = []) -> Measurement {
-  var measurement = Measurement {
-    paper: Paper { ..paper(id), uncertainties: [uncertainty] },
-    value,
-  }
-
-  measurement.paper.data_sets.extend(shares)
-  measurement
-}
-
-fn named_in(measurements: [Measurement]) -> List<Pivotal> {
-  review(measurements, published_only()).average?.pivotal else panic("something is included")
-}
+fn named_in(measurements: [Measurement]) -> List<Pivotal> { average(measurements).pivotal }
 
 test "a lone result is named if two would take its place" {
-  lone = measured("a", 0.0, 1.0, ["x", "y"])
-  expect named_in([lone, measured("c", 0.0, 3.0, ["x"])]) == []
-  expect named_in([lone, measured("c", 0.0, 3.0, ["x"]), measured("b", 15.0, 4.0, ["y"])]) == [
+  lone = measured("a", 0.0, 1.0, also_uses: ["x", "y"])
+  on_x = measured("c", 0.0, 3.0, also_uses: ["x"])
+  on_y = measured("b", 15.0, 4.0, also_uses: ["y"])
+  expect named_in([lone, on_x]) == []
+  expect named_in([lone, on_x, on_y]) == [
     Pivotal {
       id: "a",
       band_without: :discrepant,
@@ -32,8 +22,8 @@ test "a lone result is named if two would take its place" {
 }
 
 test "overflow without a result names it, and doesn't refuse the submission" {
-  wild = measured("c", 1e200, 2.0, ["x"])
-  expect named_in([measured("b", 0.0, 1.0), measured("a", 0.0, 1.0, ["x"]), wild]) == [
+  wild = measured("c", 1e200, 2.0, also_uses: ["x"])
+  expect named_in([measured("b", 0.0, 1.0), measured("a", 0.0, 1.0, also_uses: ["x"]), wild]) == [
     Pivotal {
       id: "a",
       band_without: none,
@@ -52,10 +42,11 @@ test "overflow without a result names it, and doesn't refuse the submission" {
 }
 
 test "there's no average without a result if the one that's left would be refused" {
-  var vague = measured("b", 0.0, 1.0, ["x"])
+  var vague = measured("b", 0.0, 1.0, also_uses: ["x"])
   vague.paper.uncertainties = [1.7e308, 1.7e308]
   expect named_in([vague]) fails :overflow
-  expect named_in([measured("a", 0.0, 1.0, ["x"]), vague]) is [named] and named.band_without is none
+  expect named_in([measured("a", 0.0, 1.0, also_uses: ["x"]), vague]) is [named]
+    and named.band_without is none
 }
 
 test "nor is there if the one that's let in is too precise for its value" {

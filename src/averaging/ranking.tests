@@ -1,5 +1,5 @@
 import ./papers { Uncertainty }
-import ./samples { paper, published_only }
+import ./fixtures { paper, published_only }
 
 fn preferring(preferences: [Preference]) -> Policy {
   Policy { ..published_only(), accepted_statuses: [:preprint, :published], preferences }

@@ -1,4 +1,4 @@
-import ./samples { paper }
+import ./fixtures { paper }
 
 fn replacing(id: Str, earlier: Str) -> Paper { Paper { ..paper(id), replaces: [earlier] } }
 

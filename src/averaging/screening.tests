@@ -1,5 +1,5 @@
 import ./papers { Status }
-import ./samples { paper, published_only }
+import ./fixtures { paper, published_only }
 
 test "only the policy's statuses pass" {
   status = each(Status.all)

@@ -1,5 +1,5 @@
 import ./papers { Name, Uncertainty }
-import ./samples { paper, published_only }
+import ./fixtures { paper, published_only }
 
 fn using(id: Str, uncertainty: Uncertainty, take data_sets: List<Name>) -> Paper {
   Paper { ..paper(id), uncertainties: [uncertainty], data_sets }

@@ -1,15 +1,10 @@
 import random
-import ./averaging { Measurement, Paper, Pivotal, Policy, Uncertainty, Value, review }
-import ./samples { paper, published_only }
+import ./averaging { Measurement, Pivotal, Policy, Value, review }
+import ./fixtures { average, measured, published_only }
 
 // Measurements "0", "1" and so on, each with an uncertainty of 1.
-fn measured(values: [Value]) -> List<Measurement> {
-  List.filled_by(values.size, at => Measurement { paper: paper("{at}"), value: values[at] })
-}
-
-fn average(measurements: [Measurement], band_limits: BandLimits = BandLimits {}) -> Average {
-  report = review(measurements, Policy { ..published_only(), band_limits })
-  report.average else panic("there are measurements")
+fn numbered(values: [Value]) -> List<Measurement> {
+  List.filled_by(values.size, at => measured("{at}", values[at], 1.0))
 }
 
 fn named_alone(id: Str, band_without: Band, scale_factor_without: F64) -> Pivotal {
@@ -17,17 +12,17 @@ fn named_alone(id: Str, band_without: Band, scale_factor_without: F64) -> Pivota
 }
 
 fn pivotal_bands(values: [Value]) -> List<(Text, Band?)> {
-  average(measured(values)).pivotal.map(each => (each.id, each.band_without))
+  average(numbered(values)).pivotal.map(each => (each.id, each.band_without))
 }
 
 test "nothing has no average, and a lone result is ungraded" {
   expect summarize([], BandLimits {}) is none
-  lone = average(measured([7.0]))
+  lone = average(numbered([7.0]))
   expect lone.value == 7.0 and lone.band == :ungraded and lone.pivotal.is_empty()
 }
 
 test "an outlier stays in the average, and is named" {
-  expect average(measured([0.0, 0.0, 8.0, 0.0])) == Average {
+  expect average(numbered([0.0, 0.0, 8.0, 0.0])) == Average {
     value: 2.0,
     uncertainty: 0.5,
     scaled_uncertainty: 2.0,
@@ -47,7 +42,7 @@ test "a result is also named if the band is worse without it, or can't be graded
 
 test "the band without a result is graded by the policy's limits too" {
   // The scale factor is 4.16 for all three, and 1.41 without the last.
-  three = measured([0.0, 2.0, 8.0])
+  three = numbered([0.0, 2.0, 8.0])
   (consistent, strained, band_without) =
     each((1.5, 3.0, Band.consistent), (0.5, 1.5, Band.strained))
   expect average(three, BandLimits { consistent, strained }).pivotal
@@ -60,7 +55,7 @@ test "no single result decides the band of two distant camps" {
 }
 
 test "a correlation counts, even between papers that share no data" {
-  var pair = measured([0.0, 2.0])
+  var pair = numbered([0.0, 2.0])
   expect average(pair).band == :strained
   pair[1].paper.correlations["0"] = 0.875
   expect average(pair).scale_factor == 4.0
@@ -69,26 +64,22 @@ test "a correlation counts, even between papers that share no data" {
 }
 
 test "an uncertainty that a float can't hold is refused" {
-  var pair = measured([0.0, 2.0])
+  var pair = numbered([0.0, 2.0])
   largest = F64.max_value()
   pair[each(0, 1)].paper.uncertainties = [largest, largest]
   expect average(pair) fails :overflow
 }
 
-fn reading(id: Str, value: Value, uncertainty: Uncertainty) -> Measurement {
-  Measurement { paper: Paper { ..paper(id), uncertainties: [uncertainty] }, value }
-}
-
 // The scale factor of each pair is exactly 1.005.
 test "the band is the same in GeV as in MeV" {
-  in_gev = [reading("a", 80.0, 0.012), reading("b", 80.0201, 0.016)]
-  in_mev = [reading("a", 80000.0, 12.0), reading("b", 80020.1, 16.0)]
+  in_gev = [measured("a", 80.0, 0.012), measured("b", 80.0201, 0.016)]
+  in_mev = [measured("a", 80000.0, 12.0), measured("b", 80020.1, 16.0)]
   expect average(in_gev).band == average(in_mev).band
 }
 
 test "a result is named when the factor without it is halfway to the next band" {
-  pair = [reading("a", 0.0, 120.0), reading("b", 201.0, 160.0)]
-  var third = reading("0", 0.0, 100.0)
+  pair = [measured("a", 0.0, 120.0), measured("b", 201.0, 160.0)]
+  var third = measured("0", 0.0, 100.0)
   third.paper.correlations["b"] = 0.2
   whole = average([third, pair[0], pair[1]])
   expect whole.band == :consistent and average(pair).band == :strained
@@ -96,7 +87,7 @@ test "a result is named when the factor without it is halfway to the next band" 
 }
 
 fn in_unit(id: Str, value: Int, uncertainty: Int, power: Int) -> Measurement {
-  reading(id, F64.from_decimal(value, power), F64.from_decimal(uncertainty, power))
+  measured(id, F64.from_decimal(value, power), F64.from_decimal(uncertainty, power))
 }
 
 type Tenths = Int where -9 <= it <= 9
@@ -119,17 +110,17 @@ test "a factor rounds as the exact one does, in any unit, and with a third resul
 }
 
 test "an uncertainty that overflows is refused among three results too" {
-  var three = measured([0.0, 3.0, 1.0])
+  var three = numbered([0.0, 3.0, 1.0])
   three[2].paper.uncertainties = [1.7e308, 1.7e308]
   expect average(three) fails :overflow
 }
 
 test "an average whose uncertainty is too small for a float is refused" {
-  expect average(List.filled_by(5, at => reading("{at}", 1.0, 5e-324))) fails :overflow
+  expect average(List.filled_by(5, at => measured("{at}", 1.0, 5e-324))) fails :overflow
 }
 
 test "the precise results are fitted with their correlations, and listed by id" {
-  var three = [reading("c", 2.0, 1.0), reading("b", 1.0, 100.0), reading("a", 0.0, 1.0)]
+  var three = [measured("c", 2.0, 1.0), measured("b", 1.0, 100.0), measured("a", 0.0, 1.0)]
   three[0].paper.correlations["a"] = 0.875
   whole = average(three)
   expect whole.scale_factor == 4.0 and whole.scaled_uncertainty == 4.0 * whole.uncertainty
@@ -138,22 +129,22 @@ test "the precise results are fitted with their correlations, and listed by id" 
 
 test "the precise results' factor has to be larger once both are rounded" {
   // It's 1.414 for the first two, and 1.411 for all three.
-  whole = average([reading("a", -1.0, 1.0), reading("b", 1.0, 1.0), reading("c", 140.8, 100.0)])
+  whole = average([measured("a", -1.0, 1.0), measured("b", 1.0, 1.0), measured("c", 140.8, 100.0)])
   expect whole.scale_factor == 1.41 and whole.graded_on is none and whole.degrees_of_freedom == 2
 }
 
 test "with one precise result or none, they're all graded" {
-  one = average([reading("a", 0.0, 1.0), reading("b", 300.0, 100.0)])
+  one = average([measured("a", 0.0, 1.0), measured("b", 300.0, 100.0)])
   expect one.scale_factor == 3.0 and one.graded_on is none
 
   // Their errors nearly cancel, which puts the cutoff at 0.3.
-  var opposed = measured([0.0, 6.0])
+  var opposed = numbered([0.0, 6.0])
   opposed[1].paper.correlations["0"] = -0.99
   expect average(opposed).scale_factor == 3.01 and average(opposed).graded_on is none
 }
 
 test "an uncertainty that overflows only once the precise results' factor scales it is refused" {
-  var three = [reading("a", 0.0, 1e300), reading("b", 2e307, 1e300), reading("c", 1e307, 1e303)]
+  var three = [measured("a", 0.0, 1e300), measured("b", 2e307, 1e300), measured("c", 1e307, 1e303)]
   three[1].paper.correlations["a"] = 0.99
   expect average(three).graded_on == ["a", "b"]
   three[1].value = 3e307
@@ -182,7 +173,7 @@ test "however many digits values have, they're refused or graded nearly right" (
 }
 
 test "the total uncertainty decides whether a result is too precise" {
-  var lone = reading("a", -5e14, 3.0)
+  var lone = measured("a", -5e14, 3.0)
   expect average([lone]) fails :too_precise("a")
   lone.paper.shared_uncertainties["beam"] = -4.0
   expect average([lone]).uncertainty == 5.0
@@ -190,10 +181,10 @@ test "the total uncertainty decides whether a result is too precise" {
 
 test "the first result by id that's too precise is named, after any other refusal" {
   var four = [
-    reading("c", 1.0, 1e-20),
-    reading("d", 1.0, 1.0),
-    reading("b", 1.0, 1e-15),
-    reading("a", 1.0, 1.0),
+    measured("c", 1.0, 1e-20),
+    measured("d", 1.0, 1.0),
+    measured("b", 1.0, 1e-15),
+    measured("a", 1.0, 1.0),
   ]
   expect average(four) fails :too_precise("b")
   four[1].value = 1e200

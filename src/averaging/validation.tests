@@ -1,6 +1,6 @@
 import random
 import ./papers { Coefficient }
-import ./samples { carrying, paper }
+import ./fixtures { measured, paper }
 
 fn correlated(id: Str, other: Str, coefficient: Coefficient) -> Paper {
   var result = paper(id)
@@ -99,8 +99,8 @@ fn groups_of_marks() -> List<List<Text>> {
 fn expect_refused_if(are_alike: Bool, a: Str, b: Str) {
   on_data = [Paper { ..paper("a"), data_sets: [a] }, Paper { ..paper("b"), data_sets: [b] }]
   with_sources = [
-    carrying("a", 0.0, 1.0, [(a, 1.0)]).paper,
-    carrying("b", 0.0, 1.0, [(b, 1.0)]).paper,
+    measured("a", 0.0, 1.0, [(a, 1.0)]).paper,
+    measured("b", 0.0, 1.0, [(b, 1.0)]).paper,
   ]
   if are_alike and a != b {
     expect validate(on_data) fails :two_spellings(_, _)
@@ -153,14 +153,14 @@ test "names that differ by a letter, an accent, a digit or another sign are diff
 test "a source has one spelling too, in one paper or two, at any size and with any status" {
   other = each("Beam-Energy", "beam\u{A0}energy")
   size = each(0.0, 1.0)
-  var papers = [carrying("a", 0.0, 1.0, [("beam energy", size)]).paper, paper("b")]
+  var papers = [measured("a", 0.0, 1.0, [("beam energy", size)]).paper, paper("b")]
   papers[1].status = :retracted
   papers[each(0, 1)].shared_uncertainties[other] = size
   expect validate(papers) fails :two_source_spellings("beam energy", found) and found == other
 }
 
 test "a source's name isn't compared with a data set's" {
-  validate([Paper { ..carrying("a", 0.0, 1.0, [("run-2", 1.0)]).paper, data_sets: ["Run 2"] }])
+  validate([Paper { ..measured("a", 0.0, 1.0, [("run-2", 1.0)]).paper, data_sets: ["Run 2"] }])
 }
 
 test "a pin is exactly the id of a paper" {
