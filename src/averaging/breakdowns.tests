@@ -1,7 +1,7 @@
 import random
 import ./averaging { Measurement, Report, review }
-import ./model { add_sources, random_measurements, random_policy, strengthen_correlations }
 import ./fixtures { measured, published_only }
+import ./generators { add_sources, random_measurements, random_policy, strengthen_correlations }
 
 test "a breakdown follows the textbook formulas, in any unit" {
   unit = each(1.0, 1e-300, 1e300)

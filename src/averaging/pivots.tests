@@ -1,7 +1,7 @@
 import random
 import ./averaging { Measurement, Report, review }
-import ./model { add_sources, random_measurements, random_policy }
 import ./fixtures { average, measured }
+import ./generators { add_sources, random_measurements, random_policy }
 
 fn named_in(measurements: [Measurement]) -> List<Pivotal> { average(measurements).pivotal }
 

@@ -1,7 +1,7 @@
 // Puts slips into random submissions, and compares what's refused with the README's list.
 import random
 import ./averaging { Measurement, Paper, Problem, review }
-import ./model { random_measurements, random_policy }
+import ./generators { random_measurements, random_policy }
 
 // Changes one paper, in a way that may or may not make the submission unsound.
 fn disturb(edit measurements: List<Measurement>, edit rng: random.Rng) {

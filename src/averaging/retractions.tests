@@ -1,6 +1,6 @@
 import random
-import ./model { random_measurements, random_pins, random_policy }
 import ./fixtures { paper, published_only }
+import ./generators { random_measurements, random_pins, random_policy }
 
 fn without(at: Size, papers: [Paper]) -> List<Bool> {
   inclusions_without(at, papers, published_only(), select(papers, published_only()))
