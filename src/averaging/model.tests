@@ -1,19 +1,13 @@
-// Compares whole reviews of random submissions with a slow model, which calls none of the library.
-import random
-import ./averaging {
-  Average, Band, BandLimits, Breakdown, Measurement, Paper, Pivotal, Policy, Preference, Reason,
-  Report, Verdict, review,
-}
-import ./generators {
-  add_sources, random_measurements, random_pins, random_policy, strengthen_correlations,
-}
+// A slow model of a review, which calls none of the library. comparisons.tests checks the library
+// against it.
+import ./averaging { Band, BandLimits, Measurement, Paper, Pivotal, Policy, Preference, Reason }
 
 fn own_variance(paper: Paper) -> F64 { paper.uncertainties.sum(part => part * part) }
 
 fn variance(paper: Paper) -> F64 { covariance(paper, paper) }
 
 // Every reason that the screen has to refuse the paper, in the order that NOTES.md gives.
-fn objections(paper: Paper, policy: Policy) -> List<Reason> {
+pub fn objections(paper: Paper, policy: Policy) -> List<Reason> {
   var reasons = List<Reason>()
   if not policy.accepted_statuses.has(paper.status) {
     reasons.push(:status_not_accepted(paper.status))
@@ -28,7 +22,7 @@ fn objections(paper: Paper, policy: Policy) -> List<Reason> {
   reasons
 }
 
-fn passes(paper: Paper, policy: Policy) -> Bool { objections(paper, policy).is_empty() }
+pub fn passes(paper: Paper, policy: Policy) -> Bool { objections(paper, policy).is_empty() }
 
 // The fewest replacements that lead from `earlier` to `later`, if any do.
 fn distance(later: Paper, earlier: Paper, papers: [Paper]) -> Int? {
@@ -38,13 +32,13 @@ fn distance(later: Paper, earlier: Paper, papers: [Paper]) -> Int? {
 }
 
 // The papers that pass the screen and replace this one, each with its distance.
-fn successors(paper: Paper, papers: [Paper], policy: Policy) -> List<(Text, Int)> {
+pub fn successors(paper: Paper, papers: [Paper], policy: Policy) -> List<(Text, Int)> {
   papers
     .filter(later => passes(later, policy))
     .filter_map(later => (Text(later.id), try distance(later, paper, papers)))
 }
 
-fn is_eligible(paper: Paper, papers: [Paper], policy: Policy) -> Bool {
+pub fn is_eligible(paper: Paper, papers: [Paper], policy: Policy) -> Bool {
   passes(paper, policy) and successors(paper, papers, policy).is_empty()
 }
 
@@ -72,19 +66,19 @@ fn is_only_one_pinned(a: Paper, b: Paper, policy: Policy) -> Bool {
   policy.pinned.has(a.id) and not policy.pinned.has(b.id)
 }
 
-fn goes_before(a: Paper, b: Paper, policy: Policy) -> Bool {
+pub fn goes_before(a: Paper, b: Paper, policy: Policy) -> Bool {
   is_only_one_pinned(a, b, policy)
     or (is_preferred(a, b, policy) and not is_only_one_pinned(b, a, policy))
 }
 
 // The word that `decided_by` has in JSON.
-fn deciding_word(winner: Paper, loser: Paper, policy: Policy) -> Text? {
+pub fn deciding_word(winner: Paper, loser: Paper, policy: Policy) -> Text? {
   if is_only_one_pinned(winner, loser, policy) { return "pinned" }
   Text(try decider(winner, loser, policy)?.name)
 }
 
 // The included papers that go before this one, and can't be averaged with it.
-fn rivals(paper: Paper, papers: [Paper], policy: Policy) -> List<Paper> {
+pub fn rivals(paper: Paper, papers: [Paper], policy: Policy) -> List<Paper> {
   papers.filter(
     other => goes_before(other, paper, policy)
       and other.data_sets.any(name => paper.data_sets.has(name))
@@ -93,41 +87,17 @@ fn rivals(paper: Paper, papers: [Paper], policy: Policy) -> List<Paper> {
   )
 }
 
-fn is_included(paper: Paper, papers: [Paper], policy: Policy) -> Bool {
+pub fn is_included(paper: Paper, papers: [Paper], policy: Policy) -> Bool {
   is_eligible(paper, papers, policy) and rivals(paper, papers, policy).is_empty()
 }
 
-fn expect_true_verdict(paper: Paper, verdict: Verdict, papers: [Paper], policy: Policy) {
-  expect (verdict is :included) == is_included(paper, papers, policy)
-  match verdict {
-    :included => {}
-    :excluded(:superseded(id)) => {
-      expect passes(paper, policy)
-      candidates = successors(paper, papers, policy)
-      expect candidates.map(each => each.1).min() is some(least) and candidates.has((id, least))
-    }
-    :excluded(:overlaps(overlap)) => {
-      expect is_eligible(paper, papers, policy)
-      candidates = rivals(paper, papers, policy)
-      expect candidates.any(
-        winner => winner.id == overlap.winner
-          and not candidates.any(other => goes_before(other, winner, policy))
-          and winner.data_sets.has(overlap.data_set)
-          and paper.data_sets.has(overlap.data_set)
-          and deciding_word(winner, paper, policy) == overlap.decided_by?.name
-      )
-    }
-    :excluded(reason) => expect objections(paper, policy).first() == reason
-  }
-}
-
-fn own_covariance(a: Paper, b: Paper) -> F64 {
+pub fn own_covariance(a: Paper, b: Paper) -> F64 {
   if a.id == b.id { return own_variance(a) }
   coefficient: F64 = a.correlations.get(b.id) else b.correlations.get(a.id) else 0.0
   coefficient * (own_variance(a) * own_variance(b)).sqrt()
 }
 
-fn size_of(source: Str, paper: Paper) -> F64 { paper.shared_uncertainties.get(source) else 0.0 }
+pub fn size_of(source: Str, paper: Paper) -> F64 { paper.shared_uncertainties.get(source) else 0.0 }
 
 fn covariance(a: Paper, b: Paper) -> F64 {
   var total = own_covariance(a, b)
@@ -155,7 +125,7 @@ fn weighted_product(measurements: [Measurement], a: [F64], b: [F64]) -> F64 {
 
 // The share of the last result's variance that the others don't explain. If the others' own
 // correlations are possible, this is above 0 exactly when they all are.
-fn own_share(measurements: [Measurement]) -> F64 {
+pub fn own_share(measurements: [Measurement]) -> F64 {
   [.., last] = measurements else panic("there's a last result")
   others = measurements[..measurements.size - 1]
   shared_parts = others.map(other => covariance(other.paper, last.paper))
@@ -173,7 +143,7 @@ fn leave_one_nothing(measurements: [Measurement]) -> Bool {
 }
 
 // Without sources, and with uncertainties of 1, the covariances are the supplied coefficients.
-fn has_total_correlations(measurements: [Measurement]) -> Bool {
+pub fn has_total_correlations(measurements: [Measurement]) -> Bool {
   bare = measurements.map(m => Measurement {
     paper: Paper { ..m.paper, uncertainties: [1.0], shared_uncertainties: Map() },
     value: m.value,
@@ -183,7 +153,7 @@ fn has_total_correlations(measurements: [Measurement]) -> Bool {
 }
 
 // Returns the mean, its uncertainty and χ².
-fn model_fit(measurements: [Measurement]) -> (F64, F64, F64) {
+pub fn model_fit(measurements: [Measurement]) -> (F64, F64, F64) {
   ones = measurements.map(_ => 1.0)
   weight = weighted_product(measurements, ones, ones)
   mean = weighted_product(measurements, ones, measurements.map(m => F64(m.value))) / weight
@@ -198,74 +168,30 @@ fn plain_scale(measurements: [Measurement]) -> F64? {
 }
 
 // The precise results if they have the larger factor, and otherwise all of them.
-fn model_graded(measurements: [Measurement]) -> List<Measurement> {
+pub fn model_graded(measurements: [Measurement]) -> List<Measurement> {
   of_all = plain_scale(measurements) else return measurements
   squared_cutoff = 9.0 * F64(measurements.size) * model_fit(measurements).1.powi(2)
   precise = measurements.filter(m => variance(m.paper) / squared_cutoff < 1.0 + 1e-12)
-  if plain_scale(precise) is some(own) and own > of_all { return precise }
+  if plain_scale(precise) is some(of_precise) and of_precise > of_all { return precise }
   measurements
 }
 
-fn model_scale(measurements: [Measurement]) -> F64? { plain_scale(model_graded(measurements)) }
+pub fn model_scale(measurements: [Measurement]) -> F64? { plain_scale(model_graded(measurements)) }
 
-fn model_band(measurements: [Measurement], limits: BandLimits) -> Band {
+pub fn model_band(measurements: [Measurement], limits: BandLimits) -> Band {
   scale = model_scale(measurements) else return :ungraded
   if scale > limits.strained { return :discrepant }
   if scale > limits.consistent { :strained } else { :consistent }
 }
 
-fn expect_true_average(
-  average: Average,
-  included: [Measurement],
-  limits: BandLimits,
-  tolerance: F64,
-) {
-  (mean, uncertainty, _) = model_fit(included)
-  graded = model_graded(included)
-  scale = model_scale(included)
-  expect average.value.is_near(mean, tolerance)
-  expect average.uncertainty.is_near(uncertainty, tolerance)
-  expect average.scaled_uncertainty.is_near(uncertainty * max(scale else 1.0, 1.0), tolerance)
-  expect average.chi_squared.is_near(model_fit(graded).2, tolerance)
-  expect average.degrees_of_freedom == graded.size - 1
-  expect (average.graded_on is none) == (graded.size == included.size)
-  if average.graded_on is some(ids) { expect ids == ids_of(graded).sorted() }
-  expect average.scale_factor == scale
-  expect average.band == model_band(included, limits)
-
-  // A weight that's halfway to -1.001, to nine places, is shown as that.
-  far_below = ids_of(included).filter(id => model_weight(id, included) < -1.0005 + 5e-10)
-  expect average.large_negative_weights
-    == if far_below.is_empty() { none } else { far_below.sorted() }
-}
-
-fn model_weight(id: Str, included: [Measurement]) -> F64 {
+pub fn model_weight(id: Str, included: [Measurement]) -> F64 {
   ones = included.map(_ => 1.0)
   only_it = included.map(m => if m.paper.id == id { 1.0 } else { 0.0 })
   weighted_product(included, only_it, ones) / weighted_product(included, ones, ones)
 }
 
-// `included` is sorted by id.
-fn expect_true_breakdown(breakdown: Breakdown, included: [Measurement], tolerance: F64) {
-  weighted = included.map(m => (m.paper, model_weight(m.paper.id, included)))
-  expect breakdown.weights.map(each => each.id) == ids_of(included)
-  for at, each in breakdown.weights { expect each.weight.is_near(weighted[at].1, tolerance) }
-
-  names = Set.of(included.flat_map(m => m.paper.shared_uncertainties.keys())).keys().sorted()
-  expect breakdown.sources.map(source => source.name)
-    == names.filter(name => included.any(m => size_of(name, m.paper) != 0.0))
-  for source in breakdown.sources {
-    expect source.results == ids_of(included.filter(m => size_of(source.name, m.paper) != 0.0))
-    part = weighted.sum(((paper, weight)) => weight * size_of(source.name, paper))
-    expect source.uncertainty.is_near(part.abs(), tolerance)
-  }
-
-  unshared = weighted.sum(((a, x)) => weighted.sum(((b, y)) => x * y * own_covariance(a, b)))
-  expect breakdown.unshared_uncertainty.is_near(unshared.sqrt(), tolerance)
-}
-
 // These are sorted by id.
-fn model_included(measurements: [Measurement], policy: Policy) -> List<Measurement> {
+pub fn model_included(measurements: [Measurement], policy: Policy) -> List<Measurement> {
   papers = measurements.map(m => m.paper)
   measurements.filter(m => is_included(m.paper, papers, policy)).sorted_by(m => m.paper.id[..])
 }
@@ -278,9 +204,9 @@ fn can_be_averaged(measurements: [Measurement]) -> Bool {
   true
 }
 
-fn ids_of(measurements: [Measurement]) -> List<Text> { measurements.map(m => Text(m.paper.id)) }
+pub fn ids_of(measurements: [Measurement]) -> List<Text> { measurements.map(m => Text(m.paper.id)) }
 
-fn model_pivotal(measurements: [Measurement], policy: Policy) -> List<Pivotal> {
+pub fn model_pivotal(measurements: [Measurement], policy: Policy) -> List<Pivotal> {
   before = model_included(measurements, policy)
   var pivotal = List<Pivotal>()
   for at, id in ids_of(measurements) {
@@ -304,217 +230,4 @@ fn model_pivotal(measurements: [Measurement], policy: Policy) -> List<Pivotal> {
   }
 
   pivotal.sorted_by(named => named.id[..])
-}
-
-fn expect_true_review(measurements: [Measurement], policy: Policy, tolerance: F64 = 1e-9) {
-  papers = measurements.map(m => m.paper)
-  report = review(measurements, policy)
-  expect report.entries.size == papers.size
-  for at, paper in papers {
-    expect_true_verdict(paper, report.entries[at].verdict, papers, policy)
-  }
-
-  included = measurements.filter(m => is_included(m.paper, papers, policy))
-  expect (report.average is none) == included.is_empty()
-  if report.average is some(average) {
-    expect_true_average(average, included, policy.band_limits, tolerance)
-  }
-
-  expect (report.breakdown is none) == included.is_empty()
-  if report.breakdown is some(breakdown) {
-    expect_true_breakdown(breakdown, included.sorted_by(m => m.paper.id[..]), tolerance)
-  }
-
-  expect (report.average?.pivotal else []) == model_pivotal(measurements, policy)
-}
-
-// A generated seed reaches a rare case only now and then, so these are tried on every run.
-test "a thousand fixed reviews match the model" {
-  var rng = random.new(2)
-  for _ in 0..1000 {
-    expect_true_review(random_measurements(edit rng), random_policy(edit rng))
-  }
-}
-
-test "a review matches the model" (seed: u32) {
-  var rng = random.new(seed)
-  expect_true_review(random_measurements(edit rng), random_policy(edit rng))
-}
-
-// Widens some uncertainties, to either side of the cutoff. Returns whether the review was then
-// graded on its precise results.
-fn try_imprecise_results(edit rng: random.Rng) -> Bool {
-  var measurements = random_measurements(edit rng)
-  for edit measurement in measurements {
-    if rng.chance(0.35) {
-      measurement.paper.uncertainties.push(F64(rng.between(4, 40)))
-    }
-  }
-
-  policy = random_policy(edit rng)
-  expect_true_review(measurements, policy)
-  review(measurements, policy).average?.graded_on is not none
-}
-
-test "a review with imprecise results matches the model" (seed: u32) {
-  var rng = random.new(seed)
-  _ = try_imprecise_results(edit rng)
-}
-
-test "of a thousand fixed submissions with imprecise results, many are graded without them" {
-  var rng = random.new(4), graded_on_precise = 0
-  for _ in 0..1000 {
-    if try_imprecise_results(edit rng) { graded_on_precise += 1 }
-  }
-
-  expect graded_on_precise >= 50
-}
-
-// Returns whether the submission got a report.
-fn try_strong_correlations(edit rng: random.Rng) -> Bool {
-  var measurements = random_measurements(edit rng)
-  strengthen_correlations(edit measurements, edit rng)
-  try_any_correlations(measurements, random_policy(edit rng))
-}
-
-// Returns whether the submission got a report.
-fn try_any_correlations(measurements: [Measurement], policy: Policy) -> Bool {
-  papers = measurements.map(m => m.paper)
-  included =
-    measurements.filter(m => is_included(m.paper, papers, policy)).sorted_by(m => m.paper.id[..])
-  var least_share = 1.0
-  for at, measurement in included {
-    least_share = min(least_share, own_share(included[..at + 1]))
-    if least_share < 1e-9 or has_total_correlations(included[..at + 1]) {
-      expect review(measurements, policy) fails :impossible_correlations(id)
-        and id == measurement.paper.id
-      return false
-    }
-  }
-
-  // Round-off grows, in the model too, as the correlations come close to being total.
-  expect_true_review(measurements, policy, tolerance: 1e-10 / (least_share * least_share))
-  true
-}
-
-test "strong correlations are averaged if they're possible, and only refused if not" (seed: u32) {
-  var rng = random.new(seed)
-  _ = try_strong_correlations(edit rng)
-}
-
-test "of a thousand fixed submissions with strong correlations, some go each way" {
-  var rng = random.new(3), refused = 0
-  for _ in 0..1000 {
-    if not try_strong_correlations(edit rng) { refused += 1 }
-  }
-
-  expect 50 <= refused <= 500
-}
-
-// Returns whether the submission got a report.
-fn try_sources(edit rng: random.Rng) -> Bool {
-  var measurements = random_measurements(edit rng)
-  add_sources(edit measurements, edit rng)
-  if rng.chance(0.5) { strengthen_correlations(edit measurements, edit rng) }
-  try_any_correlations(measurements, random_policy(edit rng))
-}
-
-test "a review with shared sources matches the model" (seed: u32) {
-  var rng = random.new(seed)
-  _ = try_sources(edit rng)
-}
-
-test "of a thousand fixed submissions with shared sources, most are averaged and some refused" {
-  var rng = random.new(5), refused = 0
-  for _ in 0..1000 {
-    if not try_sources(edit rng) { refused += 1 }
-  }
-
-  expect 20 <= refused <= 200
-}
-
-test "the order of submission changes no verdict and no number" (seed: u32) {
-  var rng = random.new(seed)
-  var measurements = random_measurements(edit rng)
-  policy = random_policy(edit rng)
-  before = review(measurements, policy)
-  rng.shuffle(edit measurements)
-  after = review(measurements, policy)
-  expect after.average == before.average and after.breakdown == before.breakdown
-  expect after.entries.sorted_by(e => e.id[..]) == before.entries.sorted_by(e => e.id[..])
-}
-
-// Returns none if the submission is refused.
-fn report_by_id(measurements: [Measurement], policy: Policy) -> Report? {
-  var report = review(measurements, policy) catch _ { return none }
-  report.entries.sort_by(entry => entry.id[..])
-  report
-}
-
-test "nor does the order in which sources are written, or one of size 0" (seed: u32) {
-  var rng = random.new(seed)
-  var measurements = random_measurements(edit rng)
-  add_sources(edit measurements, edit rng)
-  for edit measurement in measurements {
-    for _, edit size in measurement.paper.shared_uncertainties { size *= rng.float() }
-  }
-
-  policy = random_policy(edit rng)
-  before = report_by_id(measurements, policy)
-  rng.shuffle(edit measurements)
-  for edit measurement in measurements {
-    var sizes = measurement.paper.shared_uncertainties.into_list()
-    sizes.push(("lattice", 0.0))
-    rng.shuffle(edit sizes)
-    measurement.paper.shared_uncertainties = Map.of_pairs(sizes)
-  }
-
-  expect report_by_id(measurements, policy) == before
-}
-
-// Returns each overlap's winner and loser, as whether they're pinned.
-fn try_pins(edit rng: random.Rng) -> List<(Bool, Bool)> {
-  var measurements = random_measurements(edit rng)
-  if rng.chance(0.3) { add_sources(edit measurements, edit rng) }
-  if rng.chance(0.3) { strengthen_correlations(edit measurements, edit rng) }
-  policy = Policy { ..random_policy(edit rng), pinned: random_pins(measurements, edit rng) }
-  if not try_any_correlations(measurements, policy) { return [] }
-  review(measurements, policy).entries.filter_map(entry => {
-    :excluded(:overlaps(overlap)) = entry.verdict else return none
-    (policy.pinned.has(overlap.winner), policy.pinned.has(entry.id))
-  })
-}
-
-test "a review with pins matches the model" (seed: u32) {
-  var rng = random.new(seed)
-  _ = try_pins(edit rng)
-}
-
-test "fixed submissions with pins have every kind of overlap but a pin's loss to the unpinned" {
-  var rng = random.new(6), overlaps = List<(Bool, Bool)>()
-  for _ in 0..1000 { overlaps += try_pins(edit rng) }
-  for kind in [(true, false), (true, true), (false, false)] {
-    expect overlaps.count(overlap => overlap == kind) >= 20
-  }
-
-  expect not overlaps.has((false, true))
-}
-
-test "the order of the pins or the papers changes nothing, nor does a repeated pin" (seed: u32) {
-  var rng = random.new(seed)
-  var measurements = random_measurements(edit rng)
-  var policy = Policy { ..random_policy(edit rng), pinned: random_pins(measurements, edit rng) }
-  before = report_by_id(measurements, policy)
-  policy.pinned = Set.of(policy.pinned).keys()
-  rng.shuffle(edit policy.pinned)
-  rng.shuffle(edit measurements)
-  expect before is not none and report_by_id(measurements, policy) == before
-}
-
-test "pinning every result is the same as pinning none" (seed: u32) {
-  var rng = random.new(seed)
-  measurements = random_measurements(edit rng)
-  policy = random_policy(edit rng)
-  expect review(measurements, Policy { ..policy, pinned: ids_of(measurements) })
-    == review(measurements, policy)
 }
