@@ -1,0 +1,216 @@
+// Results that the policy pins.
+import json
+import server/scenarios
+import ./helpers { expect_refusal, expect_report, listing, submission_of }
+
+fn pinning(ids: [Text], listings: [Text]) -> Text {
+  submission_of(listings, more: `, "pinned": ` + json.encode(copy ids))
+}
+
+fn runs_and_their_combination() -> List<Text> {
+  [
+    listing("combined", 100.0, 4.0, ["Run 1", "Run 2"]),
+    listing("run 1", 97.0, 5.0, ["Run 1"]),
+    listing("run 2", 103.0, 5.0, ["Run 2"]),
+    listing("other", 101.0, 6.0, ["Other"]),
+  ]
+}
+
+test "two pinned runs displace their combination" with scenarios {
+  expect_report(pinning(["run 1", "run 2"], runs_and_their_combination()), """
+    Average: 100.3 ± 3.0
+    Agreement: consistent (scale factor 0.61, χ² 0.74 for 2 degrees of freedom)
+
+    Included (3)
+      run 1
+      run 2
+      other
+
+    Excluded (1)
+      combined: shares 'Run 1' with run 1, which is pinned (no correlation supplied)
+
+    Removing one would change the band (0)
+    """)
+}
+
+test "pinning one run lets the other in too, and they're weighted alike" with scenarios {
+  expect_report(
+    pinning(["run 1", "run 1"], runs_and_their_combination()),
+    """
+      Average: 100.3 ± 3.0
+      Agreement: consistent (scale factor 0.61, χ² 0.74 for 2 degrees of freedom)
+
+      Included (3)
+        run 1
+        run 2
+        other
+
+      Excluded (1)
+        combined: shares 'Run 1' with run 1, which is pinned (no correlation supplied)
+
+      Removing one would change the band (0)
+
+      Weights (3)
+        other: 0.258
+        run 1: 0.371
+        run 2: 0.371
+
+      Uncertainty by source (1)
+        unshared: 3.05
+      """,
+    options: "--breakdown",
+  )
+}
+
+test "an empty list of pins leaves it to the preferences" with scenarios {
+  expect_report(pinning([], runs_and_their_combination()), """
+    Average: 100.3 ± 3.3
+    Agreement: consistent (scale factor 0.14, χ² 0.02 for 1 degree of freedom)
+
+    Included (2)
+      combined
+      other
+
+    Excluded (2)
+      run 1: shares 'Run 1' with combined, which is more precise (no correlation supplied)
+      run 2: shares 'Run 2' with combined, which is more precise (no correlation supplied)
+
+    Removing one would change the band (1)
+      other: ungraded without it
+    """)
+}
+
+test "a pin doesn't pass the screen, save a superseded result or go to its heir" with scenarios {
+  input = pinning(
+    ["talk", "old"],
+    [
+      listing("talk", 10.0, 1.0, ["A"]).replace("published", "conference"),
+      listing("old", 11.0, 3.0, ["B"]),
+      listing("new", 12.0, 2.0, ["B"], more: `, "replaces": ["old"]`),
+      listing("rival", 12.5, 1.0, ["B"]),
+      listing("paper", 11.5, 2.0, ["A"]),
+    ],
+  )
+  expect_report(input, """
+    Average: 12.30 ± 0.89
+    Agreement: consistent (scale factor 0.45, χ² 0.20 for 1 degree of freedom)
+
+    Included (2)
+      rival
+      paper
+
+    Excluded (3)
+      talk: the policy doesn't accept the status 'conference'
+      old: superseded by new
+      new: shares 'B' with rival, which is more precise (no correlation supplied)
+
+    Removing one would change the band (1)
+      paper: ungraded without it
+    """)
+}
+
+test "a result needn't give way to a pinned one if their correlation is supplied" with scenarios {
+  input = pinning(
+    ["electrons"],
+    [
+      listing("electrons", 20.0, 4.0, ["A"]),
+      listing("muons", 22.0, 3.0, ["A"], more: `, "correlations": {"electrons": 0.25}`),
+      listing("recoil", 21.0, 1.0, ["A"]),
+    ],
+  )
+  expect_report(input, """
+    Average: 21.4 ± 2.7
+    Agreement: consistent (scale factor 0.46, χ² 0.21 for 1 degree of freedom)
+
+    Included (2)
+      electrons
+      muons
+
+    Excluded (1)
+      recoil: shares 'A' with electrons, which is pinned (no correlation supplied)
+
+    Removing one would change the band (2)
+      electrons: ungraded without it; lets in recoil; pushes out muons
+      muons: ungraded without it
+    """)
+}
+
+test "an overlap names the most preferred pinned result, before any other" with scenarios {
+  input = pinning(
+    ["first", "second"],
+    [
+      listing("best", 50.0, 1.0, ["B"]),
+      listing("global", 50.5, 2.0, ["B", "A", "C"]),
+      listing("first", 62.0, 4.0, ["A"]),
+      listing("second", 51.0, 3.0, ["C"]),
+      listing("refit", 50.0, 2.5, ["A"]),
+    ],
+  )
+  expect_report(input, """
+    Average: 50.73 ± 0.92
+    Scaled: 50.7 ± 1.9
+    Agreement: discrepant (scale factor 2.06, χ² 8.48 for 2 degrees of freedom)
+
+    Included (3)
+      best
+      first
+      second
+
+    Excluded (2)
+      global: shares 'C' with second, which is pinned (no correlation supplied)
+      refit: shares 'A' with first, which is pinned (no correlation supplied)
+
+    Removing one would change the band (1)
+      first: consistent without it (scale factor 0.23); lets in refit
+    """)
+}
+
+test "in JSON, an overlap says that a pin decided it" with scenarios {
+  input = pinning(["a"], [listing("a", 1.0, 2.0, ["A"]), listing("b", 2.0, 1.0, ["A"])])
+  expect_report(
+    input,
+    """
+      \{
+        "unit": "",
+        "entries": [
+          \{
+            "id": "a",
+            "verdict": "included"
+          },
+          \{
+            "id": "b",
+            "verdict": \{
+              "excluded": \{
+                "overlaps": \{
+                  "winner": "a",
+                  "data_set": "A",
+                  "decided_by": "pinned"
+                }
+              }
+            }
+          }
+        ],
+        "average": \{
+          "value": 1,
+          "uncertainty": 2,
+          "scaled_uncertainty": 2,
+          "chi_squared": 0,
+          "degrees_of_freedom": 0,
+          "band": "ungraded",
+          "pivotal": []
+        }
+      }
+      """,
+    options: "--json",
+  )
+}
+
+test "pinned isn't a preference" with scenarios {
+  input = submission_of([]).replace("smallest_uncertainty", "pinned")
+  expect_refusal(input, "must be smallest_uncertainty, newest, best_status or most_data_sets")
+}
+
+test "the first unknown pin is named" with scenarios {
+  input = pinning(["run 1", "run 3", "Run 2"], runs_and_their_combination())
+  expect_refusal(input, "the policy pins 'run 3', which wasn't submitted")
+}
