@@ -1,19 +1,19 @@
 // Which results the agreement is graded on.
 import server/scenarios
-import ./helpers { expect_field, expect_report, listing, sharing, submission_of }
+import ./helpers { expect_field, expect_report, listing, submission_of }
 
 test "imprecise results don't dilute a disagreement" with scenarios {
   input = submission_of([
-    listing("a", 10.0, 1.0, ["data a"]),
-    listing("b", 14.0, 1.0, ["data b"]),
-    listing("old 1", 12.0, 100.0, ["data old 1"]),
-    listing("old 2", 12.0, 100.0, ["data old 2"]),
-    listing("old 3", 12.0, 100.0, ["data old 3"]),
-    listing("old 4", 12.0, 100.0, ["data old 4"]),
-    listing("old 5", 12.0, 100.0, ["data old 5"]),
-    listing("old 6", 12.0, 100.0, ["data old 6"]),
-    listing("old 7", 12.0, 100.0, ["data old 7"]),
-    listing("old 8", 12.0, 100.0, ["data old 8"]),
+    listing("a", "10", [1.0]),
+    listing("b", "14", [1.0]),
+    listing("old 1", "12", [100.0]),
+    listing("old 2", "12", [100.0]),
+    listing("old 3", "12", [100.0]),
+    listing("old 4", "12", [100.0]),
+    listing("old 5", "12", [100.0]),
+    listing("old 6", "12", [100.0]),
+    listing("old 7", "12", [100.0]),
+    listing("old 8", "12", [100.0]),
   ])
   expect_report(input, """
     Average: 12.00 ± 0.71
@@ -43,9 +43,9 @@ test "imprecise results don't dilute a disagreement" with scenarios {
 
 test "an imprecise result that's far off still shows" with scenarios {
   input = submission_of([
-    listing("a", 10.0, 1.0, ["data a"]),
-    listing("b", 10.4, 1.0, ["data b"]),
-    listing("c", 110.0, 10.0, ["data c"]),
+    listing("a", "10", [1.0]),
+    listing("b", "10.4", [1.0]),
+    listing("c", "110", [10.0]),
   ])
   expect_report(input, """
     Average: 10.70 ± 0.71
@@ -67,10 +67,10 @@ test "an imprecise result that's far off still shows" with scenarios {
 
 test "the band without a result has its own cutoff" with scenarios {
   input = submission_of([
-    listing("a", 10.0, 3.0, ["data a"]),
-    listing("b", 20.0, 5.0, ["data b"]),
-    listing("c", 12.0, 15.0, ["data c"]),
-    listing("d", 13.0, 15.0, ["data d"]),
+    listing("a", "10", [3.0]),
+    listing("b", "20", [5.0]),
+    listing("c", "12", [15.0]),
+    listing("d", "13", [15.0]),
   ])
   expect_report(input, """
     Average: 12.6 ± 2.5
@@ -92,10 +92,10 @@ test "the band without a result has its own cutoff" with scenarios {
 
 test "the cutoff for precise results goes by total uncertainties" with scenarios {
   input = submission_of([
-    sharing("a", 10.0, 1.0, `"beam": 1`),
-    sharing("b", 14.0, 1.0, `"beam": 1`),
-    sharing("c", 12.0, 1.0, `"emulsion": 50`),
-    sharing("d", 12.0, 1.0, `"emulsion": 50`),
+    listing("a", "10", [1.0], sources: [("beam", 1.0)]),
+    listing("b", "14", [1.0], sources: [("beam", 1.0)]),
+    listing("c", "12", [1.0], sources: [("emulsion", 50.0)]),
+    listing("d", "12", [1.0], sources: [("emulsion", 50.0)]),
   ])
   expect_report(input, """
     Average: 12.0 ± 1.2

@@ -2,10 +2,10 @@
 import json
 import server/scenarios { CommandResult, run_command }
 import ../main { with_tool }
-import ./helpers { expect_report, listing, sharing, submission_of }
+import ./helpers { expect_report, listing, submission_of }
 
 test "without sources, the whole uncertainty is unshared" with scenarios {
-  input = submission_of([listing("b", 20.0, 4.0, ["data b"]), listing("a", 10.0, 3.0, ["data a"])])
+  input = submission_of([listing("b", "20", [4.0]), listing("a", "10", [3.0])])
   expect_report(
     input,
     """
@@ -36,10 +36,10 @@ test "without sources, the whole uncertainty is unshared" with scenarios {
 
 test "the breakdown lists just the sources that an included result carries" with scenarios {
   input = submission_of([
-    sharing("c", 12.0, 2.0, `"model": -2, "beam": 1, "lattice": 0`),
-    sharing("a", 10.0, 1.0, `"model": 2, "beam": 1`),
-    sharing("b", 11.0, 1.0, `"recoil": 1.5, "beam": 0`).replace("[1]", "[1, 2]"),
-    sharing("d", 30.0, 1.0, `"pileup": 1, "beam": 1`).replace("published", "preprint"),
+    listing("c", "12", [2.0], sources: [("model", -2.0), ("beam", 1.0), ("lattice", 0.0)]),
+    listing("a", "10", [1.0], sources: [("model", 2.0), ("beam", 1.0)]),
+    listing("b", "11", [1.0, 2.0], sources: [("recoil", 1.5), ("beam", 0.0)]),
+    listing("d", "30", [1.0], status: "preprint", sources: [("pileup", 1.0), ("beam", 1.0)]),
   ])
   expect_report(
     input,
@@ -74,9 +74,15 @@ test "the breakdown lists just the sources that an included result carries" with
 
 test "a coefficient and a source can give a negative weight" with scenarios {
   input = submission_of([
-    sharing("electrons", 10.0, 1.0, `"beam": 1`, `, "correlations": {"muons": 0.5}`)
-      .replace("data electrons", "run 1"),
-    sharing("muons", 13.0, 2.0, `"beam": 3`).replace("data muons", "run 1"),
+    listing(
+      "electrons",
+      "10",
+      [1.0],
+      data_sets: ["run 1"],
+      correlations: [("muons", 0.5)],
+      sources: [("beam", 1.0)],
+    ),
+    listing("muons", "13", [2.0], data_sets: ["run 1"], sources: [("beam", 3.0)]),
   ])
   expect_report(
     input,
@@ -109,14 +115,15 @@ test "a coefficient and a source can give a negative weight" with scenarios {
 
 // A sixteenth is halfway between two thousandths, and round-off leaves it on either side.
 test "results that are alike are shown with the same weight" with scenarios {
-  input = submission_of(List.filled_by(16, at => sharing("{at}", 10.0, 1.0, `"beam": 10`)))
+  input =
+    submission_of(List.filled_by(16, at => listing("{at}", "10", [1.0], sources: [("beam", 10.0)])))
   with_tool(() => {
     expect run_command("--breakdown", input: input).stdout.count(": 0.063\n") == 16
   })
 }
 
 test "in JSON, the breakdown adds three fields to the average, and nothing else" with scenarios {
-  input = submission_of([sharing("a", 10.0, 3.0, `"beam": -4`)])
+  input = submission_of([listing("a", "10", [3.0], sources: [("beam", -4.0)])])
   added = `,"weights":[{"id":"a","weight":1}],`
     + `"sources":[{"name":"beam","uncertainty":4,"results":["a"]}],"unshared_uncertainty":3`
   with_tool(() => {
@@ -127,7 +134,7 @@ test "in JSON, the breakdown adds three fields to the average, and nothing else"
 }
 
 test "a report with no average has no breakdown" with scenarios {
-  input = submission_of([sharing("a", 10.0, 0.0, `"beam": 0`)])
+  input = submission_of([listing("a", "10", [0.0], sources: [("beam", 0.0)])])
   options = each("", "--json")
   with_tool(() => {
     expect run_command("--breakdown {options}", input: input)

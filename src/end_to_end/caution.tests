@@ -3,7 +3,7 @@ import json
 import random
 import server/scenarios { run_command }
 import ../main { with_tool }
-import ./helpers { expect_field, expect_report, listing, sharing, submission_of }
+import ./helpers { expect_field, expect_report, listing, submission_of }
 
 // The ids whose weights a printed breakdown shows as below -1.000.
 fn shown_below_minus_one(report: Str) -> List<Text> {
@@ -35,16 +35,11 @@ fn expect_true_caution(input: Str) -> List<Text> {
 }
 
 test "a nearly total correlation gets a caution" with scenarios {
+  with_runs = [("run 1", 0.707), ("run 2", 0.707)]
   input = submission_of([
-    listing("run 2", 103.0, 5.0, ["Run 2"]),
-    listing(
-      "combined",
-      100.1,
-      3.5,
-      ["Run 1", "Run 2"],
-      more: `, "correlations": {"run 1": 0.707, "run 2": 0.707}`,
-    ),
-    listing("run 1", 97.0, 5.0, ["Run 1"]),
+    listing("run 2", "103", [5.0], data_sets: ["Run 2"]),
+    listing("combined", "100.1", [3.5], data_sets: ["Run 1", "Run 2"], correlations: with_runs),
+    listing("run 1", "97", [5.0], data_sets: ["Run 1"]),
   ])
   expect_report(input, """
     Average: 102.5 ± 3.0
@@ -69,8 +64,8 @@ test "a nearly total correlation gets a caution" with scenarios {
 
 test "a weight of -1 gets no caution, and primes and stars tell names apart" with scenarios {
   input = submission_of([
-    listing("a", 10.0, 4.0, ["ψ scan", "D run"], more: `, "correlations": {"b": 0.95}`),
-    listing("b", 11.0, 5.0, ["ψ' scan", "ψ'' scan", "D* run"]),
+    listing("a", "10", [4.0], data_sets: ["ψ scan", "D run"], correlations: [("b", 0.95)]),
+    listing("b", "11", [5.0], data_sets: ["ψ' scan", "ψ'' scan", "D* run"]),
   ])
   expect_report(
     input,
@@ -104,8 +99,8 @@ test "the caution begins where a weight rounds to -1.001" with scenarios {
   weight = each(-0.9995, -1.0, -1.0004, -1.000499, -1.0005, -1.0006, -3.9)
   coefficient = (41.0 * weight - 16.0) / (40.0 * weight - 20.0)
   input = submission_of([
-    listing("a", 10.0, 4.0, ["x"], more: `, "correlations": {"b": ` + "{coefficient}}"),
-    listing("b", 11.0, 5.0, ["x"]),
+    listing("a", "10", [4.0], data_sets: ["x"], correlations: [("b", coefficient)]),
+    listing("b", "11", [5.0], data_sets: ["x"]),
   ])
   with_tool(() => {
     expect expect_true_caution(input).has("b") == (weight <= -1.0005)
@@ -119,9 +114,11 @@ test "a report has the caution exactly when its breakdown shows a weight below -
     var rng = random.new(1), counts = Set<Int>()
     for _ in 0..40 {
       ids = rng.sample(["a", "b", "c", "d", "e"], rng.between(1, 5))
-      listings = ids.map(
-        id => sharing(id, rng.normal(), 0.5 + rng.float(), `"beam": ` + "{rng.between(20, 26)}")
-      )
+      listings = ids.map(id => {
+        (value, own, beam) = (rng.normal(), 0.5 + rng.float(), F64(rng.between(20, 26)))
+        listing(id, "{value}", [own], sources: [("beam", beam)])
+      })
+
       counts.add(expect_true_caution(submission_of(listings)).size)
     }
 

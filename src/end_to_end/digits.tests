@@ -6,8 +6,8 @@ import ./helpers { expect_refusal, expect_report, listing, submission_of }
 
 test "values whose difference a float can't hold are refused" with scenarios {
   input = submission_of([
-    listing("b", 7.0, 0.01, ["data b"]).replace("7", "429228004229872.97"),
-    listing("a", 7.0, 0.01, ["data a"]).replace("7", "429228004229873.03"),
+    listing("b", "429228004229872.97", [0.01]),
+    listing("a", "429228004229873.03", [0.01]),
   ])
   expect_refusal(
     input,
@@ -17,8 +17,8 @@ test "values whose difference a float can't hold are refused" with scenarios {
 
 test "a halfway factor rounds up at the digits of the proton's mass" with scenarios {
   input = submission_of([
-    listing("a", 1.0072764665789, 1.2e-11, ["data a"]),
-    listing("b", 1.007276466599, 1.6e-11, ["data b"]),
+    listing("a", "1.0072764665789", [1.2e-11]),
+    listing("b", "1.007276466599", [1.6e-11]),
   ])
   expect_report(input, """
     Average: 1.0072764665861e+00 ± 9.6e-12
@@ -39,8 +39,8 @@ test "a halfway factor rounds up at the digits of the proton's mass" with scenar
 
 test "a halfway factor rounds up at 15 digits, and at the other limit" with scenarios {
   input = submission_of([
-    listing("a", 1.00115965218059, 1.2e-12, ["data a"]),
-    listing("b", 1.0011596521846, 1.6e-12, ["data b"]),
+    listing("a", "1.00115965218059", [1.2e-12]),
+    listing("b", "1.0011596521846", [1.6e-12]),
   ])
   expect_report(input, """
     Average: 1.00115965218203e+00 ± 9.6e-13
@@ -60,10 +60,8 @@ test "a halfway factor rounds up at 15 digits, and at the other limit" with scen
 }
 
 test "an average that shows as zero has no minus sign" with scenarios {
-  input = submission_of([
-    listing("a", -0.01, 1.0, ["data a"], more: `, "replaces": ["old"]`),
-    listing("old", 3.0, 1e-15, ["data old"]),
-  ])
+  input =
+    submission_of([listing("a", "-0.01", [1.0], replaces: ["old"]), listing("old", "3", [1e-15])])
   expect_report(input, """
     Average: 0.0 ± 1.0
     Agreement: ungraded (a single result)
@@ -81,8 +79,8 @@ test "an average that shows as zero has no minus sign" with scenarios {
 
 test "nor has a weight that's too small for a float, in JSON" with scenarios {
   input = submission_of([
-    listing("a", 0.0, 1e-200, ["x"], more: `, "correlations": {"b": 0.5}`),
-    listing("b", 0.0, 1e200, ["x"]),
+    listing("a", "0", [1e-200], data_sets: ["x"], correlations: [("b", 0.5)]),
+    listing("b", "0", [1e200], data_sets: ["x"]),
   ])
   with_tool(() => {
     report = json.parse(run_command("--json --breakdown", input: input).stdout)

@@ -1,12 +1,12 @@
 // Which results are excluded, and the reasons that they get.
 import server/scenarios
-import ./helpers { expect_report, sharing, submission_of }
+import ./helpers { expect_report, listing, submission_of }
 
 test "the screen and an overlap go by total uncertainties" with scenarios {
   input = submission_of([
-    sharing("a", 15.0, 1.0, `"beam": 4`).replace("data a", "run 1"),
-    sharing("b", 11.0, 3.0, `"beam": 1`).replace("data b", "run 1"),
-    sharing("c", 10.0, 0.0, `"beam": 4`).replace("[0]", "[]"),
+    listing("a", "15", [1.0], data_sets: ["run 1"], sources: [("beam", 4.0)]),
+    listing("b", "11", [3.0], data_sets: ["run 1"], sources: [("beam", 1.0)]),
+    listing("c", "10", [], sources: [("beam", 4.0)]),
   ])
   expect_report(input, """
     Average: 10.7 ± 2.8

@@ -1,26 +1,55 @@
 // Writes submissions as a reviewer would, and checks what the command makes of them.
-import json
+import json { Json }
 import server/scenarios { CommandResult, run_command }
 import ../main { with_tool }
 
-// A published measurement's JSON, which ends with any `more` fields.
-pub fn listing(id: Str, value: F64, uncertainty: F64, data_sets: [Text], more: Str = "") -> Text {
-  """
-    \{"id": "{id}", "year": 2020, "status": "published", "value": {value},
-    "uncertainties": [{uncertainty}], "data_sets": {json.encode(copy data_sets)}{more}}
-    """
+// This isn't the library's type, so that renaming a field there fails a test.
+pub data Policy {
+  accepted_statuses: List<Text> = ["published"],
+  preferences: List<Text> = ["smallest_uncertainty"],
+  pinned: List<Text>? = none,
 }
 
-// Like `listing`, with these members in its `shared_uncertainties`.
-pub fn sharing(id: Str, value: F64, own: F64, sizes: Str, more: Str = "") -> Text {
-  listing(id, value, own, ["data {id}"], `, "shared_uncertainties": {` + sizes + "}" + more)
+Policy is Json
+
+pub fn submission_of(listings: [Text], policy: Policy = Policy {}) -> Text {
+  object_of([member("policy", policy), `"measurements": [` + listings.join(", ") + "]"])
 }
 
-// The policy ends with any `more` fields.
-pub fn submission_of(listings: [Text], more: Str = "") -> Text {
-  policy = `"accepted_statuses": ["published"], "preferences": ["smallest_uncertainty"]` + more
-  `{"policy": {` + policy + `}, "measurements": [` + listings.join(", ") + "]}"
+// A measurement's JSON. Its value is text, which can have more digits than a float. Unless
+// `data_sets` is given, it has a data set to itself.
+pub fn listing(
+  id: Str,
+  value: Str,
+  uncertainties: List<F64>,
+  data_sets: List<Text>? = none,
+  status: Str = "published",
+  replaces: List<Text> = [],
+  correlations: [(Str, F64)] = [],
+  sources: [(Str, F64)] = [],
+) -> Text {
+  var members: List<Text> = [
+    member("id", Text(id)),
+    member("year", 2020),
+    member("status", Text(status)),
+    `"value": ` + value,
+    member("uncertainties", uncertainties),
+    member("data_sets", data_sets else ["data {id}"]),
+  ]
+  if not replaces.is_empty() { members.push(member("replaces", replaces)) }
+  if not correlations.is_empty() { members.push(`"correlations": ` + by_name(correlations)) }
+  if not sources.is_empty() { members.push(`"shared_uncertainties": ` + by_name(sources)) }
+  object_of(members)
 }
+
+// Unlike a Map, this can give a name twice.
+fn by_name(numbers: [(Str, F64)]) -> Text {
+  object_of(numbers.map(((name, number)) => member(name, number)))
+}
+
+fn member<T: Json>(name: Str, value: T) -> Text { "{json.quote(name)}: {json.encode(value)}" }
+
+fn object_of(members: [Text]) -> Text { `{` + members.join(", ") + "}" }
 
 pub fn expect_report(input: Str, report: Str, options: Str = "") {
   with_tool(() => {

@@ -4,10 +4,10 @@ import ./helpers { expect_field, expect_report, listing, submission_of }
 
 test "retracting a result lets in the one that it displaced" with scenarios {
   input = submission_of([
-    listing("a", 0.0, 1.0, ["x"]),
-    listing("b", 0.0, 1.0, ["data b"]),
-    listing("c", 0.0, 1.0, ["data c"]),
-    listing("d", 9.0, 2.0, ["x"]),
+    listing("a", "0", [1.0], data_sets: ["x"]),
+    listing("b", "0", [1.0]),
+    listing("c", "0", [1.0]),
+    listing("d", "9", [2.0], data_sets: ["x"]),
   ])
   expect_report(input, """
     Average: 0.00 ± 0.58
@@ -28,11 +28,11 @@ test "retracting a result lets in the one that it displaced" with scenarios {
 
 test "a result isn't named if the one that it replaced disagrees as much" with scenarios {
   input = submission_of([
-    listing("new", 16.0, 1.0, ["x"], more: `, "replaces": ["old"]`),
-    listing("old", 17.0, 1.5, ["x"]),
-    listing("b", 10.0, 1.0, ["data b"]),
-    listing("c", 10.6, 1.0, ["data c"]),
-    listing("d", 9.8, 1.0, ["data d"]),
+    listing("new", "16", [1.0], data_sets: ["x"], replaces: ["old"]),
+    listing("old", "17", [1.5], data_sets: ["x"]),
+    listing("b", "10", [1.0]),
+    listing("c", "10.6", [1.0]),
+    listing("d", "9.8", [1.0]),
   ])
   expect_report(input, """
     Average: 11.60 ± 0.50
@@ -54,11 +54,11 @@ test "a result isn't named if the one that it replaced disagrees as much" with s
 
 test "an excluded result is named for the one that it supersedes" with scenarios {
   input = submission_of([
-    listing("a", 10.0, 1.0, ["x"]),
-    listing("b", 10.4, 1.0, ["data b"]),
-    listing("c", 10.2, 1.0, ["data c"]),
-    listing("new", 11.0, 1.5, ["x", "y"], more: `, "replaces": ["old"]`),
-    listing("old", 19.0, 2.0, ["y"]),
+    listing("a", "10", [1.0], data_sets: ["x"]),
+    listing("b", "10.4", [1.0]),
+    listing("c", "10.2", [1.0]),
+    listing("new", "11", [1.5], data_sets: ["x", "y"], replaces: ["old"]),
+    listing("old", "19", [2.0], data_sets: ["y"]),
   ])
   expect_report(input, """
     Average: 10.20 ± 0.58
@@ -80,11 +80,11 @@ test "an excluded result is named for the one that it supersedes" with scenarios
 
 test "one that's let in can push another out" with scenarios {
   input = submission_of([
-    listing("a", 10.0, 1.0, ["x"]),
-    listing("b", 19.0, 2.0, ["x", "y"]),
-    listing("c", 11.0, 3.0, ["y"]),
-    listing("d", 10.0, 1.0, ["data d"]),
-    listing("e", 10.5, 1.0, ["data e"]),
+    listing("a", "10", [1.0], data_sets: ["x"]),
+    listing("b", "19", [2.0], data_sets: ["x", "y"]),
+    listing("c", "11", [3.0], data_sets: ["y"]),
+    listing("d", "10", [1.0]),
+    listing("e", "10.5", [1.0]),
   ])
   expect_report(input, """
     Average: 10.20 ± 0.57
@@ -106,10 +106,10 @@ test "one that's let in can push another out" with scenarios {
 
 test "a total correlation without a result leaves no average" with scenarios {
   input = submission_of([
-    listing("a", 10.0, 1.0, ["x"]),
-    listing("b", 10.4, 1.0, ["data b"]),
-    listing("c", 10.2, 1.0, ["data c"]),
-    listing("d", 10.0, 2.0, ["x"], more: `, "correlations": {"b": 1}`),
+    listing("a", "10", [1.0], data_sets: ["x"]),
+    listing("b", "10.4", [1.0]),
+    listing("c", "10.2", [1.0]),
+    listing("d", "10", [2.0], data_sets: ["x"], correlations: [("b", 1.0)]),
   ])
   expect_report(input, """
     Average: 10.20 ± 0.58

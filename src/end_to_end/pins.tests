@@ -1,23 +1,19 @@
 // Results that the policy pins.
-import json
 import server/scenarios
-import ./helpers { expect_refusal, expect_report, listing, submission_of }
-
-fn pinning(ids: [Text], listings: [Text]) -> Text {
-  submission_of(listings, more: `, "pinned": ` + json.encode(copy ids))
-}
+import ./helpers { Policy, expect_refusal, expect_report, listing, submission_of }
 
 fn runs_and_their_combination() -> List<Text> {
   [
-    listing("combined", 100.0, 4.0, ["Run 1", "Run 2"]),
-    listing("run 1", 97.0, 5.0, ["Run 1"]),
-    listing("run 2", 103.0, 5.0, ["Run 2"]),
-    listing("other", 101.0, 6.0, ["Other"]),
+    listing("combined", "100", [4.0], data_sets: ["Run 1", "Run 2"]),
+    listing("run 1", "97", [5.0], data_sets: ["Run 1"]),
+    listing("run 2", "103", [5.0], data_sets: ["Run 2"]),
+    listing("other", "101", [6.0], data_sets: ["Other"]),
   ]
 }
 
 test "two pinned runs displace their combination" with scenarios {
-  expect_report(pinning(["run 1", "run 2"], runs_and_their_combination()), """
+  input = submission_of(runs_and_their_combination(), Policy { pinned: ["run 1", "run 2"] })
+  expect_report(input, """
     Average: 100.3 ± 3.0
     Agreement: consistent (scale factor 0.61, χ² 0.74 for 2 degrees of freedom)
 
@@ -34,8 +30,9 @@ test "two pinned runs displace their combination" with scenarios {
 }
 
 test "pinning one run lets the other in too, and they're weighted alike" with scenarios {
+  input = submission_of(runs_and_their_combination(), Policy { pinned: ["run 1", "run 1"] })
   expect_report(
-    pinning(["run 1", "run 1"], runs_and_their_combination()),
+    input,
     """
       Average: 100.3 ± 3.0
       Agreement: consistent (scale factor 0.61, χ² 0.74 for 2 degrees of freedom)
@@ -63,7 +60,8 @@ test "pinning one run lets the other in too, and they're weighted alike" with sc
 }
 
 test "an empty list of pins leaves it to the preferences" with scenarios {
-  expect_report(pinning([], runs_and_their_combination()), """
+  input = submission_of(runs_and_their_combination(), Policy { pinned: [] })
+  expect_report(input, """
     Average: 100.3 ± 3.3
     Agreement: consistent (scale factor 0.14, χ² 0.02 for 1 degree of freedom)
 
@@ -81,16 +79,14 @@ test "an empty list of pins leaves it to the preferences" with scenarios {
 }
 
 test "a pin doesn't pass the screen, save a superseded result or go to its heir" with scenarios {
-  input = pinning(
-    ["talk", "old"],
-    [
-      listing("talk", 10.0, 1.0, ["A"]).replace("published", "conference"),
-      listing("old", 11.0, 3.0, ["B"]),
-      listing("new", 12.0, 2.0, ["B"], more: `, "replaces": ["old"]`),
-      listing("rival", 12.5, 1.0, ["B"]),
-      listing("paper", 11.5, 2.0, ["A"]),
-    ],
-  )
+  listings = [
+    listing("talk", "10", [1.0], data_sets: ["A"], status: "conference"),
+    listing("old", "11", [3.0], data_sets: ["B"]),
+    listing("new", "12", [2.0], data_sets: ["B"], replaces: ["old"]),
+    listing("rival", "12.5", [1.0], data_sets: ["B"]),
+    listing("paper", "11.5", [2.0], data_sets: ["A"]),
+  ]
+  input = submission_of(listings, Policy { pinned: ["talk", "old"] })
   expect_report(input, """
     Average: 12.30 ± 0.89
     Agreement: consistent (scale factor 0.45, χ² 0.20 for 1 degree of freedom)
@@ -110,14 +106,12 @@ test "a pin doesn't pass the screen, save a superseded result or go to its heir"
 }
 
 test "a result needn't give way to a pinned one if their correlation is supplied" with scenarios {
-  input = pinning(
-    ["electrons"],
-    [
-      listing("electrons", 20.0, 4.0, ["A"]),
-      listing("muons", 22.0, 3.0, ["A"], more: `, "correlations": {"electrons": 0.25}`),
-      listing("recoil", 21.0, 1.0, ["A"]),
-    ],
-  )
+  listings = [
+    listing("electrons", "20", [4.0], data_sets: ["A"]),
+    listing("muons", "22", [3.0], data_sets: ["A"], correlations: [("electrons", 0.25)]),
+    listing("recoil", "21", [1.0], data_sets: ["A"]),
+  ]
+  input = submission_of(listings, Policy { pinned: ["electrons"] })
   expect_report(input, """
     Average: 21.4 ± 2.7
     Agreement: consistent (scale factor 0.46, χ² 0.21 for 1 degree of freedom)
@@ -136,16 +130,14 @@ test "a result needn't give way to a pinned one if their correlation is supplied
 }
 
 test "an overlap names the most preferred pinned result, before any other" with scenarios {
-  input = pinning(
-    ["first", "second"],
-    [
-      listing("best", 50.0, 1.0, ["B"]),
-      listing("global", 50.5, 2.0, ["B", "A", "C"]),
-      listing("first", 62.0, 4.0, ["A"]),
-      listing("second", 51.0, 3.0, ["C"]),
-      listing("refit", 50.0, 2.5, ["A"]),
-    ],
-  )
+  listings = [
+    listing("best", "50", [1.0], data_sets: ["B"]),
+    listing("global", "50.5", [2.0], data_sets: ["B", "A", "C"]),
+    listing("first", "62", [4.0], data_sets: ["A"]),
+    listing("second", "51", [3.0], data_sets: ["C"]),
+    listing("refit", "50", [2.5], data_sets: ["A"]),
+  ]
+  input = submission_of(listings, Policy { pinned: ["first", "second"] })
   expect_report(input, """
     Average: 50.73 ± 0.92
     Scaled: 50.7 ± 1.9
@@ -166,7 +158,11 @@ test "an overlap names the most preferred pinned result, before any other" with 
 }
 
 test "in JSON, an overlap says that a pin decided it" with scenarios {
-  input = pinning(["a"], [listing("a", 1.0, 2.0, ["A"]), listing("b", 2.0, 1.0, ["A"])])
+  listings = [
+    listing("a", "1", [2.0], data_sets: ["A"]),
+    listing("b", "2", [1.0], data_sets: ["A"]),
+  ]
+  input = submission_of(listings, Policy { pinned: ["a"] })
   expect_report(
     input,
     """
@@ -206,11 +202,12 @@ test "in JSON, an overlap says that a pin decided it" with scenarios {
 }
 
 test "pinned isn't a preference" with scenarios {
-  input = submission_of([]).replace("smallest_uncertainty", "pinned")
+  input = submission_of([], Policy { preferences: ["pinned"] })
   expect_refusal(input, "must be smallest_uncertainty, newest, best_status or most_data_sets")
 }
 
 test "the first unknown pin is named" with scenarios {
-  input = pinning(["run 1", "run 3", "Run 2"], runs_and_their_combination())
+  input =
+    submission_of(runs_and_their_combination(), Policy { pinned: ["run 1", "run 3", "Run 2"] })
   expect_refusal(input, "the policy pins 'run 3', which wasn't submitted")
 }
