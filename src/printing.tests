@@ -9,7 +9,7 @@ test "a value is shown to the second digit of its uncertainty" {
   expect quantity_text(2.5e20, 1e19, "") == "2.50e+20 ± 1.0e+19"
 }
 
-test "a value just under a power of ten is shown to the same place too" {
+test "a value just under a power of ten is shown to its uncertainty's place" {
   expect quantity_text(9.96e20, 1.2e17, "") == "9.9600e+20 ± 1.2e+17"
   expect quantity_text(9.99999e20, 1.2e17, "") == "1.00000e+21 ± 1.2e+17"
   expect quantity_text(-9.7e16, 1.2e17, "") == "-1.0e+17 ± 1.2e+17"
@@ -21,7 +21,11 @@ test "a null result is shown to its uncertainty's place" {
   expect quantity_text(-7e6, 1.1e8, "") == "-1e+07 ± 1.1e+08"
 }
 
-test "what's shown reads back, in any unit" (digits: i32, error_digits: u8, power: i8) {
+test "a value and its uncertainty read back as shown, in any unit" (
+  digits: i32,
+  error_digits: u8,
+  power: i8,
+) {
   scale = 10.0.powi(power)
   value = F64(digits) * scale
   uncertainty = (F64(error_digits) + 0.7) * scale

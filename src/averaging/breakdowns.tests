@@ -75,7 +75,7 @@ test "the weights and the parts add up, and a common source is never averaged aw
   _ = try_common_source(edit rng)
 }
 
-test "that holds of a thousand fixed submissions, most of which have an average" {
+test "of a thousand fixed submissions with a common source, most are averaged, and all add up" {
   var rng = random.new(1), averaged = 0
   for _ in 0..1000 {
     if try_common_source(edit rng) { averaged += 1 }

@@ -170,7 +170,7 @@ test "strong correlations are averaged if they're possible, and only refused if 
   _ = try_strong_correlations(edit rng)
 }
 
-test "of a thousand fixed submissions with strong correlations, some go each way" {
+test "of a thousand fixed submissions with strong correlations, most are averaged and some refused" {
   var rng = random.new(3), refused = 0
   for _ in 0..1000 {
     if not try_strong_correlations(edit rng) { refused += 1 }

@@ -49,7 +49,7 @@ test "there's no average without a result if the one that's left would be refuse
     and named.band_without is none
 }
 
-test "nor is there if the one that's let in is too precise for its value" {
+test "there's no average without a result if the one that's let in is too precise for its value" {
   (value, uncertainty) = each((1e30, 1.0), (1e30, 1e-30), (50.0, 1e-30))
   var pair = [measured("new", 0.0, 1.0), measured("old", value, uncertainty)]
   expect named_in(pair) fails :too_precise("old")
@@ -133,7 +133,7 @@ test "a thousand fixed submissions agree with their resubmissions, of which many
   expect refused >= 50
 }
 
-test "so do two thousand with shared sources" {
+test "two thousand fixed submissions with shared sources agree with their resubmissions" {
   var rng = random.new(1), refused = 0
   for _ in 0..2000 {
     refused += compare_with_resubmitting(edit rng, has_sources: true)

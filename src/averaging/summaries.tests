@@ -15,8 +15,9 @@ fn pivotal_bands(values: [Value]) -> List<(Text, Band?)> {
   average(numbered(values)).pivotal.map(each => (each.id, each.band_without))
 }
 
-test "nothing has no average, and a lone result is ungraded" {
-  expect summarize([], BandLimits {}) is none
+test "there's no average of no results" { expect summarize([], BandLimits {}) is none }
+
+test "a lone result is ungraded" {
   lone = average(numbered([7.0]))
   expect lone.value == 7.0 and lone.band == :ungraded and lone.pivotal.is_empty()
 }
@@ -35,12 +36,12 @@ test "an outlier stays in the average, and is named" {
   }
 }
 
-test "a result is also named if the band is worse without it, or can't be graded" {
+test "a result is named if the band is worse without it, or can't be graded" {
   expect pivotal_bands([-1.0, 0.0, 1.0]) == [("1", :strained)]
   expect pivotal_bands([0.0, 1.0]) == [("0", :ungraded), ("1", :ungraded)]
 }
 
-test "the band without a result is graded by the policy's limits too" {
+test "the band without a result is graded by the policy's limits" {
   // The scale factor is 4.16 for all three, and 1.41 without the last.
   three = numbered([0.0, 2.0, 8.0])
   (consistent, strained, band_without) =
@@ -109,7 +110,7 @@ test "a factor rounds as the exact one does, in any unit, and with a third resul
   }
 }
 
-test "an uncertainty that overflows is refused among three results too" {
+test "an uncertainty that overflows is refused, though two other results could be averaged" {
   var three = numbered([0.0, 3.0, 1.0])
   three[2].paper.uncertainties = [1.7e308, 1.7e308]
   expect average(three) fails :overflow
@@ -133,7 +134,7 @@ test "the precise results' factor has to be larger once both are rounded" {
   expect whole.scale_factor == 1.41 and whole.graded_on is none and whole.degrees_of_freedom == 2
 }
 
-test "with one precise result or none, they're all graded" {
+test "with one precise result or none, all the included results are graded" {
   one = average([measured("a", 0.0, 1.0), measured("b", 300.0, 100.0)])
   expect one.scale_factor == 3.0 and one.graded_on is none
 

@@ -44,7 +44,7 @@ test "a minus sign or an invisible character doesn't hide a shared data set" {
   expect validate([first, pasted]) fails :two_spellings("Run 2", _)
 }
 
-test "nor does a control character, a raised minus sign or a ligature" {
+test "a control character, a raised minus sign or a ligature doesn't hide a shared data set" {
   (typed, pasted) =
     each(("Run 2", "Run\u{2} 2"), ("e-p 1998", "e\u{207B}p 1998"), ("fill 7", "\u{FB01}ll 7"))
   expect_two_spellings(typed, pasted)
@@ -75,7 +75,7 @@ test "no space, dash, underscore or invisible character in Unicode hides an over
   }
 }
 
-test "no other case or typographic form of a character hides an overlap" {
+test "no case or typographic form of a character hides an overlap" {
   for char in chars_with("Changes_When_NFKC_Casefolded") {
     pasted = "run {char}"
     typed = unicode.lower(unicode.nfkc(pasted))
@@ -150,7 +150,7 @@ test "names that differ by a letter, an accent, a digit or another sign are diff
   validate([Paper { ..paper("a"), data_sets: names }])
 }
 
-test "a source has one spelling too, in one paper or two, at any size and with any status" {
+test "a source has one spelling, in one paper or two, at any size and with any status" {
   other = each("Beam-Energy", "beam\u{A0}energy")
   size = each(0.0, 1.0)
   var papers = [measured("a", 0.0, 1.0, [("beam energy", size)]).paper, paper("b")]

@@ -62,10 +62,10 @@ test "a nearly total correlation gets a caution" with scenarios {
   expect_field(input, "large_negative_weights", `["run 1","run 2"]`)
 }
 
-test "a weight of -1 gets no caution, and primes and stars tell names apart" with scenarios {
+test "a weight of -1 gets no caution" with scenarios {
   input = submission_of([
-    listing("a", "10", [4.0], data_sets: ["ψ scan", "D run"], correlations: [("b", 0.95)]),
-    listing("b", "11", [5.0], data_sets: ["ψ' scan", "ψ'' scan", "D* run"]),
+    listing("a", "10", [4.0], correlations: [("b", 0.95)]),
+    listing("b", "11", [5.0]),
   ])
   expect_report(
     input,

@@ -15,6 +15,23 @@ test "values whose difference a float can't hold are refused" with scenarios {
   )
 }
 
+test "a retraction that lets in a result that's too precise leaves no average" with scenarios {
+  input = submission_of([listing("a", "2", [1.0], replaces: ["old"]), listing("old", "3", [1e-15])])
+  expect_report(input, """
+    Average: 2.0 ± 1.0
+    Agreement: ungraded (a single result)
+
+    Included (1)
+      a
+
+    Excluded (1)
+      old: superseded by a
+
+    Removing one would change the band (1)
+      a: no average without it; lets in old
+    """)
+}
+
 test "a halfway factor rounds up at the digits of the proton's mass" with scenarios {
   input = submission_of([
     listing("a", "1.0072764665789", [1.2e-11]),
@@ -37,7 +54,7 @@ test "a halfway factor rounds up at the digits of the proton's mass" with scenar
     """)
 }
 
-test "a halfway factor rounds up at 15 digits, and at the other limit" with scenarios {
+test "a halfway factor rounds up from strained to discrepant, at 15 digits" with scenarios {
   input = submission_of([
     listing("a", "1.00115965218059", [1.2e-12]),
     listing("b", "1.0011596521846", [1.6e-12]),
@@ -60,24 +77,20 @@ test "a halfway factor rounds up at 15 digits, and at the other limit" with scen
 }
 
 test "an average that shows as zero has no minus sign" with scenarios {
-  input =
-    submission_of([listing("a", "-0.01", [1.0], replaces: ["old"]), listing("old", "3", [1e-15])])
-  expect_report(input, """
+  expect_report(submission_of([listing("a", "-0.01", [1.0])]), """
     Average: 0.0 ± 1.0
     Agreement: ungraded (a single result)
 
     Included (1)
       a
 
-    Excluded (1)
-      old: superseded by a
+    Excluded (0)
 
-    Removing one would change the band (1)
-      a: no average without it; lets in old
+    Removing one would change the band (0)
     """)
 }
 
-test "nor has a weight that's too small for a float, in JSON" with scenarios {
+test "in JSON, a weight that's too small for a float has no minus sign" with scenarios {
   input = submission_of([
     listing("a", "0", [1e-200], data_sets: ["x"], correlations: [("b", 0.5)]),
     listing("b", "0", [1e200], data_sets: ["x"]),

@@ -24,3 +24,24 @@ test "the screen and an overlap go by total uncertainties" with scenarios {
       c: ungraded without it
     """)
 }
+
+test "primes and stars tell data sets apart" with scenarios {
+  input = submission_of([
+    listing("a", "10", [3.0], data_sets: ["ψ scan", "D run"]),
+    listing("b", "10", [4.0], data_sets: ["ψ' scan", "ψ'' scan", "D* run"]),
+  ])
+  expect_report(input, """
+    Average: 10.0 ± 2.4
+    Agreement: consistent (scale factor 0.00, χ² 0.00 for 1 degree of freedom)
+
+    Included (2)
+      a
+      b
+
+    Excluded (0)
+
+    Removing one would change the band (2)
+      a: ungraded without it
+      b: ungraded without it
+    """)
+}

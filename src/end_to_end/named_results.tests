@@ -78,7 +78,7 @@ test "an excluded result is named for the one that it supersedes" with scenarios
     """)
 }
 
-test "one that's let in can push another out" with scenarios {
+test "a result that a retraction lets in can push another out" with scenarios {
   input = submission_of([
     listing("a", "10", [1.0], data_sets: ["x"]),
     listing("b", "19", [2.0], data_sets: ["x", "y"]),
