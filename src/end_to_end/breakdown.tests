@@ -133,6 +133,20 @@ test "in JSON, the breakdown adds three fields to the average, and nothing else"
   })
 }
 
+test "in JSON, a lone included result has all the weight" with scenarios {
+  listings = [
+    listing("a", "10", [3.0], sources: [("beam", -4.0)]),
+    listing("talk", "11", [1.0], status: "conference"),
+  ]
+  report = `{"unit":"MeV","entries":[{"id":"a","verdict":"included"},`
+    + `{"id":"talk","verdict":{"excluded":{"status_not_accepted":"conference"}}}],`
+    + `"average":{"value":10,"uncertainty":5,"scaled_uncertainty":5,"chi_squared":0,`
+    + `"degrees_of_freedom":0,"band":"ungraded","pivotal":[],"weights":[{"id":"a","weight":1}],`
+    + `"sources":[{"name":"beam","uncertainty":4,"results":["a"]}],"unshared_uncertainty":3}}`
+  input = submission_of(listings, unit: "MeV")
+  expect_report(input, json.pretty(report), options: "--json --breakdown")
+}
+
 test "a report with no average has no breakdown" with scenarios {
   input = submission_of([listing("a", "10", [0.0], sources: [("beam", 0.0)])])
   options = each("", "--json")

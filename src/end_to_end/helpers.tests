@@ -3,17 +3,26 @@ import json { Json }
 import server/scenarios { CommandResult, run_command }
 import ../main { with_tool }
 
-// This isn't the library's type, so that renaming a field there fails a test.
+// These aren't the library's types, so that renaming a field there fails a test.
 pub data Policy {
   accepted_statuses: List<Text> = ["published"],
+  accepted_assumptions: List<Text>? = none,
   preferences: List<Text> = ["smallest_uncertainty"],
+  band_limits: BandLimits? = none,
   pinned: List<Text>? = none,
 }
 
+pub data BandLimits { consistent: F64, strained: F64 }
+
 Policy is Json
 
-pub fn submission_of(listings: [Text], policy: Policy = Policy {}) -> Text {
-  object_of([member("policy", policy), `"measurements": [` + listings.join(", ") + "]"])
+pub fn submission_of(listings: [Text], policy: Policy = Policy {}, unit: Str = "") -> Text {
+  var members: List<Text> = [
+    member("policy", policy),
+    `"measurements": [` + listings.join(", ") + "]",
+  ]
+  if not unit.is_empty() { members.push(member("unit", Text(unit))) }
+  object_of(members)
 }
 
 // A measurement's JSON. Its value is text, which can have more digits than a float. Unless
@@ -23,19 +32,22 @@ pub fn listing(
   value: Str,
   uncertainties: List<F64>,
   data_sets: List<Text>? = none,
+  year: Int = 2020,
   status: Str = "published",
+  assumptions: List<Text> = [],
   replaces: List<Text> = [],
   correlations: [(Str, F64)] = [],
   sources: [(Str, F64)] = [],
 ) -> Text {
   var members: List<Text> = [
     member("id", Text(id)),
-    member("year", 2020),
+    member("year", year),
     member("status", Text(status)),
     `"value": ` + value,
     member("uncertainties", uncertainties),
     member("data_sets", data_sets else ["data {id}"]),
   ]
+  if not assumptions.is_empty() { members.push(member("assumptions", assumptions)) }
   if not replaces.is_empty() { members.push(member("replaces", replaces)) }
   if not correlations.is_empty() { members.push(`"correlations": ` + by_name(correlations)) }
   if not sources.is_empty() { members.push(`"shared_uncertainties": ` + by_name(sources)) }

@@ -129,6 +129,31 @@ test "a result needn't give way to a pinned one if their correlation is supplied
     """)
 }
 
+test "the preferences choose between two pinned results, and the loser displaces nothing"
+    with scenarios {
+  listings = [
+    listing("a", "10", [2.0], data_sets: ["X"]),
+    listing("b", "11", [3.0], data_sets: ["X", "Y"]),
+    listing("c", "12", [1.0], data_sets: ["Y"]),
+  ]
+  input = submission_of(listings, Policy { pinned: ["b", "a"] })
+  expect_report(input, """
+    Average: 11.60 ± 0.89
+    Agreement: consistent (scale factor 0.89, χ² 0.80 for 1 degree of freedom)
+
+    Included (2)
+      a
+      c
+
+    Excluded (1)
+      b: shares 'X' with a, which is more precise (no correlation supplied)
+
+    Removing one would change the band (2)
+      a: ungraded without it; lets in b; pushes out c
+      c: ungraded without it
+    """)
+}
+
 test "an overlap names the most preferred pinned result, before any other" with scenarios {
   listings = [
     listing("best", "50", [1.0], data_sets: ["B"]),

@@ -2,6 +2,22 @@
 import server/scenarios
 import ./helpers { expect_refusal, listing, submission_of }
 
+test "two results that replace each other are refused" with scenarios {
+  input = submission_of([
+    listing("a", "10", [1.0], replaces: ["b"]),
+    listing("b", "11", [1.0], replaces: ["a"]),
+  ])
+  expect_refusal(input, "replacements form a circle")
+}
+
+test "two different correlations for one pair are refused" with scenarios {
+  input = submission_of([
+    listing("a", "10", [1.0], correlations: [("b", 0.5)]),
+    listing("b", "11", [1.0], correlations: [("a", 0.4)]),
+  ])
+  expect_refusal(input, "'a' and 'b' give different correlations with each other")
+}
+
 fn one_carrying(sources: [(Str, F64)]) -> Text {
   submission_of([listing("a", "10", [1.0], sources: sources)])
 }
