@@ -42,10 +42,6 @@ spec fn is_preferred(a: Paper, b: Paper, policy: Policy) -> Bool {
 
 spec fn is_pinned(paper: Paper, policy: Policy) -> Bool { policy.pinned.has(paper.id) }
 
-pub spec fn are_pins_of(pins: Set<Text>, policy: Policy) -> Bool {
-  every id: Text { pins.has(id) == policy.pinned.has(id) }
-}
-
 // If only one of the two is pinned, that decides. Otherwise their merits do.
 pub spec fn wins_by(a: Paper, b: Paper, policy: Policy, decided_by: Decider?) -> Bool {
   opaque
@@ -80,26 +76,47 @@ pub spec fn is_ranked(papers: [Paper], order: [Size], policy: Policy) -> Bool {
   }
 }
 
+// A paper's sort key. The fields are compared in this order, and the lower one wins.
+type Standing {
+  pin_score: Int,
+  preference_scores: List<Int>,  // in the policy's order
+  id: Text,
+}
+
+Standing is Ordered
+
+// The order that a policy puts papers in.
+pub type Ranking {
+  pub readonly policy: read Policy,
+  pinned: Set<Text>,  // an index of the policy's pins, since there may be thousands
+}
+  claim every id: Text { @pinned.has(id) == @policy.pinned.has(id) }
+
+pub fn Ranking.under(policy: Policy) -> Ranking {
+  claim identical(result.policy, policy)
+
+  Ranking { policy, pinned: Set.of(policy.pinned) }
+}
+
 // Returns the papers' positions.
-pub fn best_first(papers: [Paper], policy: Policy) -> List<Size> {
-  claim is_ranked(papers, result, policy)
+pub fn Ranking.best_first(self, papers: [Paper]) -> List<Size> {
+  claim is_ranked(papers, result, @policy)
   claim every at in 0..papers.size { result.has(at) }
 
-  pins = Set.of(policy.pinned)
-  order = lowest_first(papers.map(paper => (not pins.has(paper.id), standing(paper, policy))))
+  order = lowest_first(papers.map(paper => @standing(paper)))
   prove every later in 0..order.size {
     every earlier in 0..later {
-      outranks(papers[order[earlier]], papers[order[later]], policy)
+      outranks(papers[order[earlier]], papers[order[later]], @policy)
     }
   } by {
-    standing_follows_preferences(papers[order[earlier]], papers[order[later]], policy)
+    standing_follows_policy(papers[order[earlier]], papers[order[later]], self)
   }
 
   order
 }
 
-// Each standing comes after whether its paper is unpinned, and false sorts first.
-fn lowest_first(standings: [(Bool, Standing)]) -> List<Size> {
+// Returns the standings' positions.
+fn lowest_first(standings: [Standing]) -> List<Size> {
   claim every at in result { at < standings.size }
   claim every at in 0..standings.size { result.has(at) }
   claim every later in 0..result.size {
@@ -121,32 +138,31 @@ fn lowest_first(standings: [(Bool, Standing)]) -> List<Size> {
   order
 }
 
-// A sort key, in which the lower one wins: a paper's score under each preference, and then its id
-// to break a tie.
-type Standing = (List<Int>, Text)
-
-fn standing(paper: Paper, policy: Policy) -> Standing {
-  (policy.preferences.map(preference => score(paper, policy, preference)), paper.id)
+fn Ranking.standing(self, paper: Paper) -> Standing {
+  Standing {
+    pin_score: @pin_score(paper),
+    preference_scores: @policy.preferences.map(preference => score(paper, @policy, preference)),
+    id: paper.id,
+  }
 }
 
-proof fn standing_follows_preferences(a: Paper, b: Paper, policy: Policy) {
-  claim (standing(a, policy) <= standing(b, policy)) == is_preferred(a, b, policy)
+proof fn standing_follows_policy(a: Paper, b: Paper, ranking: Ranking) {
+  claim (ranking.standing(a) <= ranking.standing(b)) == outranks(a, b, ranking.policy)
 }
 
 pub proof fn only_one_outranks(a: Paper, b: Paper, policy: Policy) {
   claim if outranks(a, b, policy) and outranks(b, a, policy) { a.id == b.id }
 
-  standing_follows_preferences(a, b, policy)
-  standing_follows_preferences(b, a, policy)
+  standing_follows_policy(a, b, Ranking.under(policy))
+  standing_follows_policy(b, a, Ranking.under(policy))
 }
 
 // Returns what puts `a` before `b`, or none if only their ids do.
-pub fn find_decider(a: Paper, b: Paper, policy: Policy, pins: Set<Text>) -> Decider? {
-  proved require are_pins_of(pins, policy)
-  claim outranks(a, b, policy) == wins_by(a, b, policy, result)
+pub fn Ranking.decider(self, a: Paper, b: Paper) -> Decider? {
+  claim outranks(a, b, @policy) == wins_by(a, b, @policy, result)
 
-  if pins.has(a.id) != pins.has(b.id) { return :pinned }
-  as_decider(try deciding_preference(a, b, policy))
+  if @pin_score(a) != @pin_score(b) { return :pinned }
+  as_decider(try deciding_preference(a, b, @policy))
 }
 
 // Returns the first preference that tells two papers apart, or none if only their ids do.
@@ -154,6 +170,10 @@ fn deciding_preference(a: Paper, b: Paper, policy: Policy) -> Preference? {
   claim is_preferred(a, b, policy) == wins_on_merit(a, b, policy, result)
 
   policy.preferences.first_where(each => score(a, policy, each) != score(b, policy, each))
+}
+
+fn Ranking.pin_score(self, paper: Paper) -> Int {
+  if @pinned.has(paper.id) { 0 } else { 1 }
 }
 
 fn score(paper: Paper, policy: Policy, preference: Preference) -> Int {

@@ -5,6 +5,8 @@ fn preferring(preferences: [Preference]) -> Policy {
   Policy { ..published_only(), accepted_statuses: [:preprint, :published], preferences }
 }
 
+fn standing(ranked: Paper, policy: Policy) -> Standing { Ranking.under(policy).standing(ranked) }
+
 // The winner has the later id, so it can only come first on its merits.
 table winner_by(preference: Preference) -> Paper {
   :smallest_uncertainty => Paper { ..paper("z"), uncertainties: [0.6, 0.7] }

@@ -1,7 +1,7 @@
 // Works out which papers would be included if one of them were retracted.
 import ./papers { Paper }
 import ./policies { Policy }
-import ./ranking { best_first, is_ranked, only_one_outranks, outranks }
+import ./ranking { Ranking, is_ranked, only_one_outranks, outranks }
 import ./replacements { chains_join, replaces, same_replacements }
 import ./screening { is_acceptable }
 import ./selection { select }
@@ -48,7 +48,7 @@ pub fn inclusions_without(
   }
 
   proof if select(retract(at, papers), policy) returns again {
-    order = best_first(papers, policy)
+    order = Ranking.under(policy).best_first(papers)
     prove every place, other in order {
       (again[other] is :included) == (other != at and verdicts[other] is :included)
     } by {

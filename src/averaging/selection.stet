@@ -2,7 +2,7 @@
 // overlaps.
 import ./papers { Name, Paper }
 import ./policies { Policy }
-import ./ranking { are_pins_of, best_first, find_decider, is_ranked, outranks, wins_by }
+import ./ranking { Ranking, is_ranked, outranks, wins_by }
 import ./replacements { Replacements, replaces }
 import ./screening { fails_screen_for, is_acceptable, screen }
 import ./verdicts { Overlap, Verdict }
@@ -77,7 +77,7 @@ pub fn select(papers: [Paper], policy: Policy) -> List<Verdict> {
   }
 
   // Proofs about the verdicts may go through the papers in this order.
-  claim best_first(papers, policy) returns _
+  claim Ranking.under(policy) returns _ and Ranking.under(policy).best_first(papers) returns _
 
   var verdicts = judge_eligibility(papers, policy)
   resolve_overlaps(papers, policy, edit verdicts)
@@ -162,9 +162,9 @@ fn resolve_overlaps(papers: [Paper], policy: Policy, edit verdicts: List<Verdict
     }
   }
 
-  order = best_first(papers, policy)
+  ranking = Ranking.under(policy)
+  order = ranking.best_first(papers)
   names_used = papers.map(paper => Set.of(paper.data_sets))
-  pins = Set.of(policy.pinned)
   var kept = List<Size>()
   for place, at in order {
     invariant verdicts.size == papers.size
@@ -195,7 +195,7 @@ fn resolve_overlaps(papers: [Paper], policy: Policy, edit verdicts: List<Verdict
     }
 
     if verdicts[at] is not :included { continue }
-    match find_overlap(papers, names_used, kept, papers[at], policy, pins) {
+    match find_overlap(papers, names_used, kept, papers[at], ranking) {
       some(overlap) => verdicts[at] = :excluded(:overlaps(overlap))
       none => kept.push(at)
     }
@@ -209,16 +209,17 @@ fn find_overlap(
   names_used: [Set<Name>],
   kept: [Size],
   paper: Paper,
-  policy: Policy,
-  pins: Set<Text>,
+  ranking: Ranking,
 ) -> Overlap? {
+  spec policy = ranking.policy
+
   proved require names_used.size == papers.size
   proved require every at, names in names_used {
     every name: Name { names.has(name) == papers[at].data_sets.has(name) }
   }
 
   proved require every at in kept { at < papers.size and outranks(papers[at], paper, policy) }
-  proved require is_ranked(papers, kept, policy), are_pins_of(pins, policy)
+  proved require is_ranked(papers, kept, policy)
 
   claim match result {
     some(overlap) => any j in kept {
@@ -233,7 +234,7 @@ fn find_overlap(
     winner = papers[at]
     data_set = paper.data_sets.first_where(name => names_used[at].has(name)) else continue
     if paper.correlation_with(winner) is none {
-      decided_by = find_decider(winner, paper, policy, pins)
+      decided_by = ranking.decider(winner, paper)
       return Overlap { winner: winner.id, data_set, decided_by }
     }
   }
