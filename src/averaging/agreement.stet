@@ -1,6 +1,6 @@
 // Grades how well the readings of a fit agree.
+import ./digits { exceeds }
 import ./fitting { Fit }
-import ./papers { to_12_digits }
 import ./policies { BandLimits }
 
 // Fewer than two results can't agree or disagree, so they're ungraded.
@@ -38,14 +38,11 @@ pub proof fn more_scatter_is_no_better(smaller: F64, larger: F64, limits: BandLi
   claim Int(grade(smaller, limits)) <= Int(grade(larger, limits))
 }
 
-// Whether a reading of this fit is within the Particle Data Group's cutoff, 3·√N times the fit's
-// uncertainty, or equals it to 12 significant digits.
-pub fn is_precise(uncertainty: F64, fit: Fit) -> Bool {
+// The Particle Data Group's cutoff is 3·√N times the fit's uncertainty. The readings within it are
+// the precise ones.
+pub fn is_within_cutoff(uncertainty: F64, fit: Fit) -> Bool {
   cutoff = 3.0 * F64(fit.count).sqrt() * fit.uncertainty
-  if uncertainty <= cutoff { return true }
-
-  // Rounding is slow, so it's kept for those that are close enough to tie.
-  uncertainty <= cutoff * (1.0 + 2e-11) and to_12_digits(uncertainty) == to_12_digits(cutoff)
+  not exceeds(uncertainty, cutoff)
 }
 
 // Whether `a` has a strictly larger scale factor than `b`, once they're rounded.

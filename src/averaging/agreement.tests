@@ -33,6 +33,6 @@ test "an uncertainty is precise up to the cutoff, to 12 digits and in any unit" 
   fit = Fit { ..fit_with(0.0, 4), uncertainty: F64.from_decimal(hundredths, power - 2) }
   for excess in [-1000, -1, 0, 1, 4, 6, 10, 1000] {  // in the 13th digit
     uncertainty = F64.from_decimal(6 * hundredths * 10_000_000_000 + excess, power - 12)
-    expect is_precise(uncertainty, fit) == (excess < 5)
+    expect is_within_cutoff(uncertainty, fit) == (excess < 5)
   }
 }

@@ -1,4 +1,5 @@
 // The weighted average of correlated readings, by generalized least squares.
+import ./digits { unless_negligible }
 import ./whitening { Whitener }
 
 pub data Reading {
@@ -10,13 +11,7 @@ pub data Reading {
 
 // The floats of close values differ exactly, which leaves room for their remainders.
 fn Reading.minus(self, other: Reading) -> F64 {
-  (@value - other.value) + @correction(@remainder - other.remainder)
-}
-
-// A remainder that's far too small to move a scale factor is left out. It would only stir the
-// round-off of ordinary values, which decides the last digit of an average that's printed halfway.
-fn Reading.correction(self, remainder: F64) -> F64 {
-  if remainder.abs() < 1e-12 * @uncertainty { 0.0 } else { remainder }
+  (@value - other.value) + unless_negligible(@remainder - other.remainder, @uncertainty)
 }
 
 pub data Fit { value: F64, uncertainty: F64, chi_squared: F64, count: Size }
@@ -87,8 +82,9 @@ fn Sample.solve(self) -> Fit {
   slopes = @whitened(reading => origin.uncertainty / reading.uncertainty)
   var pulls = @whitened(reading => reading.minus(origin) / reading.uncertainty)
   shift = project_out(slopes, edit pulls)
+  remainder = unless_negligible(origin.remainder, origin.uncertainty)
   Fit {
-    value: origin.value + (origin.correction(origin.remainder) + shift * origin.uncertainty),
+    value: origin.value + (remainder + shift * origin.uncertainty),
     uncertainty: origin.uncertainty / dot(slopes, slopes).sqrt(),
     chi_squared: dot(pulls, pulls),
     count: @readings.size,

@@ -1,6 +1,5 @@
 // What a reviewer knows about a measurement, apart from its value. The code that chooses among
 // measurements is given only this, so it can't tell which of them disagree.
-import printf
 
 pub type Name = Text where not it.is_blank(), "can't be blank"
 pub type Year = Int where 1000 <= it <= 9999
@@ -45,20 +44,6 @@ pub fn Paper.total_uncertainty(self) -> F64 {
 }
 
 pub fn Paper.carries_a_source(self) -> Bool { @shared_uncertainties.any((_, size) => size != 0.0) }
-
-// Rounds an uncertainty to the significant digits that count when it's compared with another.
-pub fn to_12_digits(uncertainty: F64) -> F64 {
-  claim never panics
-  claim result >= 0.0 and result.bits() < 1 << 63
-
-  // Only one that overflowed isn't written as a finite number.
-  if printf.format_double(uncertainty, 'e', 11).to_float() is some(rounded)
-      and rounded.is_finite() {
-    rounded.abs()
-  } else {
-    F64.infinity()
-  }
-}
 
 // Either of two papers may supply their correlation.
 pub fn Paper.correlation_with(self, other: Paper) -> Coefficient? {

@@ -1,5 +1,6 @@
 // Orders papers by the policy: the pinned ones come first, and then its preferences decide.
-import ./papers { Paper, to_12_digits }
+import ./digits { to_12_digits }
+import ./papers { Paper }
 import ./policies { Policy, Preference }
 import ./verdicts { Decider, as_decider }
 

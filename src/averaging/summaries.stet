@@ -1,5 +1,7 @@
 // Averages the included measurements, and grades their agreement.
-import ./agreement { Band, grade, is_precise, scale_factor, scaled_uncertainty, scatters_more }
+import ./agreement {
+  Band, grade, is_within_cutoff, scale_factor, scaled_uncertainty, scatters_more,
+}
 import ./averages { Average }
 import ./correlations { is_correlated_in, sample_of }
 import ./estimates { Estimate, by_id, ids_of }
@@ -54,7 +56,7 @@ fn average_of(included: [Estimate], limits: BandLimits) -> Average {
 
   fit = fit_of(included)
   var graded = fit, graded_on: List<Text>? = none
-  precise = precise_among(included, fit)
+  precise = within_cutoff(included, fit)
   if 2 <= precise.size < included.size {
     precise_fit = fit_of(precise)
     if scatters_more(precise_fit, fit) {
@@ -93,8 +95,8 @@ fn fit_of(included: [Estimate]) -> Fit {
   }
 }
 
-fn precise_among(included: [Estimate], fit: Fit) -> List<Estimate> {
-  included.filter(each => is_precise(each.uncertainty, fit))
+fn within_cutoff(included: [Estimate], fit: Fit) -> List<Estimate> {
+  included.filter(each => is_within_cutoff(each.uncertainty, fit))
 }
 
 fn first_too_precise(included: [Estimate]) -> Text? {
@@ -144,9 +146,9 @@ spec fn covers_scatter(average: Average, results: [Estimate]) -> Bool {
 spec fn summarizes(average: Average, included: [Estimate], limits: BandLimits) -> Bool {
   included.size > 0
     and fit_of(included) returns fit
-    and is_average_of(average, fit, precise_among(included, fit), limits)
+    and is_average_of(average, fit, within_cutoff(included, fit), limits)
     and covers_scatter(average, included)
-    and covers_scatter(average, precise_among(included, fit))
+    and covers_scatter(average, within_cutoff(included, fit))
 }
 
 pub spec fn is_summary_of(summary: Average?, included: [Estimate], limits: BandLimits) -> Bool {
@@ -173,7 +175,7 @@ spec fn overflows(included: [Estimate]) -> Bool {
     and (fit_overflows(included)
       or (fit_of(included) returns fit
         and (grading_overflows(included, fit)
-          or grading_overflows(precise_among(included, fit), fit))))
+          or grading_overflows(within_cutoff(included, fit), fit))))
 }
 
 spec fn is_first_too_precise(id: Str, included: [Estimate]) -> Bool {
