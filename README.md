@@ -1,43 +1,88 @@
 # Measurements Fit to Average
 
-A library, with a small command, that decides which published measurements enter a particle
-property's average. It screens the papers, drops the superseded ones, and chooses among those that
-share data. It returns their weighted average, a band for how well they agree, a reason for each
-exclusion, each result whose removal would change the band, and a breakdown of the average.
+This is a library, with a small command, for a reviewer who averages the published measurements of a
+particle's mass or another property. Papers often reuse the same collisions, so averaging them all
+would count some data twice. You supply the measurements and your policy for including them. The
+program decides which of them enter the average, and gives a reason for each that it leaves out. It
+then averages the rest, and grades how well they agree. It never drops a result for disagreeing.
 
-## The command
-Build it with `stet build`, and give it a submission as a file or on standard input. The example's
-papers are made up.
+## A first example
+The input is a *submission*, which is written in JSON. This one is examples/meson.json, and its papers
+are made up.
 
-    $ tmp/main examples/boson.json
-    Average: 80.4122 ± 0.0077 GeV
-    Scaled: 80.412 ± 0.019 GeV
-    Agreement: discrepant (scale factor 2.40, χ² 17.33 for 3 degrees of freedom)
+    {
+      "unit": "MeV",
+      "policy": { "accepted_statuses": ["published"], "preferences": ["smallest_uncertainty"] },
+      "measurements": [
+        { "id": "Alder", "year": 2019, "status": "published",
+          "value": 782.1, "uncertainties": [0.3, 0.4], "data_sets": ["Alder run 1"] },
+        { "id": "Birch early", "year": 2020, "status": "published",
+          "value": 782.9, "uncertainties": [0.8], "data_sets": ["Birch run 1"] },
+        { "id": "Birch full", "year": 2022, "status": "published",
+          "value": 782.4, "uncertainties": [0.4], "data_sets": ["Birch run 1", "Birch run 2"] },
+        { "id": "Cedar", "year": 2023, "status": "published",
+          "value": 783.5, "uncertainties": [0.6], "data_sets": ["Cedar scan"] }
+      ]
+    }
 
-    Included (4)
-      Alder 2022
-      Birch electrons
-      Birch muons
-      Cedar lepton fit
+Build the command, and give it the submission as a file or on standard input.
 
-    Excluded (3)
-      Alder 2012: superseded by Alder 2022
-      Cedar recoil fit: shares 'Cedar 2016' with Cedar lepton fit, which is more precise (no correlation supplied)
-      Dogwood 2024: the policy doesn't accept the status 'preprint'
+    $ stet build
+    $ tmp/main examples/meson.json
+    Average: 782.54 ± 0.28 MeV
+    Scaled: 782.54 ± 0.36 MeV
+    Agreement: strained (scale factor 1.31, χ² 3.46 for 2 degrees of freedom)
+
+    Included (3)
+      Alder
+      Birch full
+      Cedar
+
+    Excluded (1)
+      Birch early: shares 'Birch run 1' with Birch full, which is more precise (no correlation supplied)
 
     Removing one would change the band (1)
-      Alder 2022: consistent without it (scale factor 0.64); lets in Alder 2012
+      Cedar: consistent without it (scale factor 0.47)
 
-`--json` prints the report as JSON, with every digit. The exit code is 0 for a report, whatever its
-band, 1 for a refused submission, 2 for a wrong option or an unreadable file, and 3 for lost output.
-A closed pipe ends it quietly with 141.
+Both Birch papers used "Birch run 1", so only the one with the smaller uncertainty is included. The three
+included values scatter a little more than their uncertainties suggest. So their agreement is graded
+`strained`, and the Scaled line widens the uncertainty to cover the scatter. The last section says that
+the grade hangs on Cedar, which stays in the average all the same.
 
-In JSON, the average's `pivotal` lists the named results. Each has its `id`, `lets_in` and
-`pushes_out`, and a `band_without` and a `scale_factor_without` if there are any. The average has
-`graded_on`, the precise results' sorted ids, only if their scale factor is the larger.
+## How it decides
+The first three steps choose the results, without looking at their values.
 
-## A submission
-It has a `policy`, a list of `measurements`, and optionally a `unit` to print.
+1. **The screen** judges each paper by itself. A paper needs a status and assumptions that the policy
+   accepts, an uncertainty and a data set.
+2. **Replacements** come next. A paper is *superseded* if one that passed the screen replaces it, even
+   through others.
+3. **Overlaps** are settled last. Two results *conflict* if they share a data set and their correlation
+   isn't supplied. The results are taken in the order of the policy's preferences, and one is excluded
+   if it conflicts with one that's already in. The policy can *pin* results, which are then taken first.
+
+The other steps work on the included results.
+
+4. **The average** is a generalized least squares fit, which is inverse-variance weighting if nothing
+   is correlated.
+5. **The scale factor** measures the scatter. For N results it's √(χ² / (N − 1)), to two places. If it's
+   above 1, the report also gives the uncertainty multiplied by it.
+6. **The precise results** are checked by themselves, since results with large uncertainties can dilute
+   a disagreement. A result is *precise* if its uncertainty is at most 3·√N times the average's, which
+   is the Particle Data Group's *cutoff*. If two or more are precise, they get a second fit. If its
+   scale factor is larger, the report gives that factor, with its χ² and degrees of freedom, and says
+   so, as in `among the 2 most precise`.
+7. **The band** is the grade that the scale factor gets. It's `consistent` up to 1, `strained` up to 2,
+   and `discrepant` above that, unless the policy sets other limits. A single result is `ungraded`.
+8. **The named results** are those that the band hangs on. A measurement, even an excluded one, is
+   *named* under "Removing one would change the band" if resubmitting with it `retracted` would give
+   another band, or `no average`. Its line lists the results that its retraction `lets in`, and the
+   others that it `pushes out`.
+
+NOTES.md has the finer rules.
+
+## Writing a submission
+A submission has a `policy`, a list of `measurements`, and optionally a `unit` to print.
+examples/boson.json shows more of the fields.
 
 | A measurement's field | Meaning |
 |-|-|
@@ -59,39 +104,11 @@ It has a `policy`, a list of `measurements`, and optionally a `unit` to print.
 | `pinned` (optional) | The ids of results that come before all others in an overlap |
 
 A submission is refused whole for an unknown field, an id that two measurements have, an unknown id,
-a circle of replacements, correlations that are contradictory or total, numbers that overflow, a
-source that one measurement gives twice, or two spellings of a data set or of a source.
+a circle of replacements, correlations that are contradictory or total, numbers that overflow, or a
+source that one measurement gives twice. It's also refused for two spellings of one name, or for an
+uncertainty that's far too small beside its value, as "Fine points" explains.
 
-Two names are *two spellings* if they differ only in case, spaces, dashes, the minus signs `−` (U+2212)
-and `˗` (U+02D7), underscores, invisible characters, forms that Unicode's NFKD makes plain, such as
-ligatures and superscripts, or marks from the same one of these groups:
-
-- `'`, `‘`, `’`, the prime `′` and `ʼ` (U+02BC)
-- `"`, `“`, `”`, `″`, and any two of the first group in a row
-- `*` and `∗` (U+2217)
-- `/`, `∕` (U+2215) and `⁄` (U+2044)
-
-So `ψ`, `ψ'` and `ψ''` are three names, and `D` and `D*` are two.
-
-**Give each data set one name.** Any other difference makes it other data, so papers on "Run II" and
-"Run 2" are both averaged, as if they didn't overlap. The same goes for sources.
-
-**Values of up to 15 significant digits are graded as written,** in every scale factor, so the unit
-doesn't decide which way a halfway factor rounds. A longer value may lose its further digits. The fit
-still uses floats, so round-off can decide the last digit of a factor above a billion, of a large one
-with a nearly total correlation, or in a unit that puts the uncertainties below 1e-308.
-
-**An included result's total uncertainty can't be below 1e-14 of its value's magnitude,** since lost
-digits could then hide a disagreement. A tie, to 12 significant digits, is accepted. If nothing else
-refuses the submission, the first such result by id does:
-
-    'a' is too precise for its value, so subtract a common offset from the values
-
-In the library, that's `:too_precise(id)`. If a retraction would let such a result in, the report says
-`no average without it`. The limit goes by the total, so subtract an offset too if values of more than
-15 digits have a dominant source or a strong correlation.
-
-## Pinning results
+### Pinning results
 The preferences rank single results, so a combined paper at ± 4 displaces its two runs at ± 5 each,
 though together they give ± 3.5. With `"pinned": ["run 1", "run 2"]` in the policy, the runs are
 included instead, and the report says why the paper isn't:
@@ -109,8 +126,8 @@ included instead, and the report says why the paper isn't:
 - The list's order changes no report, nor does a repeated id. An unknown id refuses the submission,
   and the first is named.
 
-## Shared sources, and the breakdown
-A source, such as a calibration or a model, is fully correlated among the results that carry it, and
+### Shared sources, and the breakdown
+A *source*, such as a calibration or a model, is fully correlated among the results that carry it, and
 independent of other sources. A size of 0 means that a result doesn't carry it.
 
 - Shared uncertainties come on top of `uncertainties`, so leave them out of those and out of
@@ -122,7 +139,8 @@ independent of other sources. A size of 0 means that a result doesn't carry it.
 - A common source doesn't count as a supplied correlation in an overlap.
 - **The scale factor still multiplies the whole uncertainty, shared parts too.**
 
-These five results all carry a beam energy error of 0.1 MeV. `--breakdown` adds the last two sections.
+These five results all carry a beam energy error of 0.1 MeV. The option `--breakdown` adds the last two
+sections, which are the *breakdown*.
 
     $ tmp/main --breakdown examples/beam.json
     Average: 3686.10 ± 0.10 MeV
@@ -157,36 +175,25 @@ A weight is what a value is multiplied by in the average, and can be negative. A
 sum of weight times size, without its sign. `unshared` is what the own uncertainties and their
 correlations contribute. The parts are unscaled, and add in quadrature to the unscaled uncertainty.
 
-With `--json` too, the average gains `weights` (each with `id` and `weight`), `sources` (each with
-`name`, `uncertainty` and `results`, the sorted ids) and `unshared_uncertainty`.
-
 **A nearly total correlation can spoil the average.** Runs of 97 ± 5 and 103 ± 5 give 100.0 ± 3.5. Beside
 their combination, 100.1 ± 3.5, correlated 0.707 with each, they give 102.5 ± 3.0. So if any weight, as
-the breakdown shows it, is below -1.000, this line follows the Agreement line:
+the breakdown shows it, is below -1.000, this *caution* follows the Agreement line, with or without
+`--breakdown`:
 
     Caution: check the correlations, which give a weight below -1 to run 1, run 2
 
-Only then, the JSON average has those sorted ids as `large_negative_weights`. Neither needs
-`--breakdown`. The library's `Average` has the same field, which is otherwise `none`.
+## JSON reports and exit codes
+`--json` prints the report as JSON, with every digit.
 
-## How it decides
-1. **Screen.** A paper needs an accepted status and assumptions, an uncertainty and a data set.
-2. **Replacements.** It's superseded if one that passed the screen replaces it, even through others.
-3. **Overlaps.** The rest are taken in order of preference, the pinned ones first. One is excluded if
-   it shares a data set with one that's already in, and their correlation isn't supplied.
-4. **Average.** Generalized least squares, which is inverse-variance weighting if nothing is correlated.
-5. **Scale factor.** It's √(χ² / (N − 1)), to two places. The *precise* results are those whose
-   uncertainty is at most 3·√N times the average's, which is the Particle Data Group's cutoff. Two or
-   more of them also get a fit of their own. If its factor is larger, the report gives that factor,
-   with its χ² and degrees of freedom, and says so, as in `among the 2 most precise`.
-6. **Band.** It's `consistent` up to the first limit, `strained` up to the second, and `discrepant`
-   above. One result is `ungraded`. If the factor is above 1, the uncertainty is also given
-   multiplied by it.
-7. **Who decides it.** Each measurement, even an excluded one, is named if resubmitting with it
-   `retracted` would give another band, or `no average`. Its line lists those that its retraction
-   `lets in`, and the others that it `pushes out`.
+- The average's `pivotal` lists the named results. Each has its `id`, `lets_in` and `pushes_out`, and a
+  `band_without` and a `scale_factor_without` if there are any.
+- The average has `graded_on`, the precise results' sorted ids, only if their scale factor is the larger.
+- It has `large_negative_weights`, the caution's sorted ids, only if there's a caution.
+- With `--breakdown`, it gains `weights` (each with `id` and `weight`), `sources` (each with `name`,
+  `uncertainty` and `results`, the sorted ids) and `unshared_uncertainty`.
 
-NOTES.md has the finer rules.
+The exit code is 0 for a report, whatever its band, 1 for a refused submission, 2 for a wrong option or
+an unreadable file, and 3 for lost output. A closed pipe ends the command quietly with 141.
 
 ## What the report won't warn you of
 - **Imprecise results can still dilute a disagreement.** 10 ± 3 and 20 ± 5 are `strained`, but
@@ -194,20 +201,55 @@ NOTES.md has the finer rules.
   dilute too if only one result is precise, and a common source widens the cutoff.
 - **The band ignores how many results there are.** 6 ± 1 beside forty of 0 ± 1 is `consistent`, with
   nothing named.
-- **A pinned result's data can go unused,** if its replacement supersedes it and then loses an overlap.
+- **A result's data can go unused,** even if it's pinned, when its replacement supersedes it and then
+  loses an overlap.
 - **A replacement doesn't inherit correlations.** Repeat them, or they're dropped.
 - **A result stays in if its erratum fails the screen,** and nothing says that the erratum corrects it.
 - **`replaces` is believed,** even if it has an old result supersede a newer one.
 - **A coefficient with a result that has no uncertainty of its own adds nothing,** but still lets the
   two share a data set.
 - **The included data sets aren't listed,** so check their names yourself. "Run 1+2" doesn't overlap
-  "Run 1".
+  "Run 1", so a paper that uses several periods has to list each of them.
+
+## Fine points
+### Names
+**Give each data set one name.** Papers on "Run II" and "Run 2" are both averaged, as if they didn't
+overlap. The same goes for sources.
+
+The program only catches names that are *two spellings* of one, and then refuses the submission. Those
+differ only in case, spaces, dashes, the minus signs `−` (U+2212) and `˗` (U+02D7), underscores,
+invisible characters, forms that Unicode's NFKD makes plain, such as ligatures and superscripts, or
+marks from the same one of these groups:
+
+- `'`, `‘`, `’`, the prime `′` and `ʼ` (U+02BC)
+- `"`, `“`, `”`, `″`, and any two of the first group in a row
+- `*` and `∗` (U+2217)
+- `/`, `∕` (U+2215) and `⁄` (U+2044)
+
+So "Run 1-2" beside "Run 12" is refused, as is "K- beam" beside "K beam", until one is renamed. Any other
+difference makes another name, even a dot, as in "Run.2", or a look-alike letter from another alphabet.
+`ψ`, `ψ'` and `ψ''` are three names, and `D` and `D*` are two.
+
+### Values with many digits
+**Values of up to 15 significant digits are graded as written,** in every scale factor, so the unit
+doesn't decide which way a halfway factor rounds. A longer value may lose its further digits. The fit
+still uses floats, so round-off can decide the last digit of a factor above a billion, of a large one
+with a nearly total correlation, or in a unit that puts the uncertainties below 1e-308.
+
+**An included result's total uncertainty can't be below 1e-14 of its value's magnitude,** since lost
+digits could then hide a disagreement. Such a result is *too precise for its value*, which has nothing
+to do with the cutoff. A tie, to 12 significant digits, is accepted. If nothing else refuses the
+submission, the first such result by id does:
+
+    'a' is too precise for its value, so subtract a common offset from the values
+
+If a retraction would let such a result in, the report says `no average without it`. The limit goes by
+the total, so subtract an offset too if values of more than 15 digits have a dominant source or a strong
+correlation.
 
 ## The library
-Add it with `stet add PATH/src/averaging you/averaging`. `review` returns a `Report`, or fails with a
-`Problem`. A report that has an `average` has a `breakdown` too. src/averaging/averaging.stet lists
-the types. To pin results, set the `Policy`'s `pinned`. An `Overlap`'s `decided_by` is a `Decider`,
-which is `:pinned` or has a preference's name, and an unknown pin fails with `:unknown_pin(id)`.
+Add it with `stet add PATH/src/averaging you/averaging`. Its one call, `review`, returns a `Report`, or
+fails with a `Problem`. src/averaging/averaging.stet lists the types.
 
 ```stet
 import you/averaging { Measurement, Paper, Policy }
@@ -225,9 +267,31 @@ fn main() {
 }
 ```
 
-## What's proved, and what's tested
-**Proved** of the library's `review`, whenever it returns a report or refuses. That it never panics
-isn't proved. Nor is anything about the command, which reads the JSON and prints the report.
+- A report that has an `average` has a `breakdown` too. The average's `large_negative_weights` is `none`
+  unless there's a caution.
+- To pin results, set the `Policy`'s `pinned`. An `Overlap`'s `decided_by` is a `Decider`, which is
+  `:pinned` or has a preference's name.
+- An unknown pin fails with `:unknown_pin(id)`, and a result that's too precise for its value with
+  `:too_precise(id)`.
+
+## What's proved, and what's only tested
+The choice of results is proved, and the arithmetic is only tested.
+
+A proof here is checked by the compiler, and covers every possible submission. The proofs show that
+every paper is accounted for, that no data set is counted twice under one name unless you supply the
+correlation, and that no result is dropped for its value. They also show that the band follows from the
+scale factor, and that a result is named exactly when retracting it would change the band or leave
+numbers that can't be averaged.
+
+No number is proved right. The numbers are compared with those of a second, independent calculation, on
+thousands of random submissions, which could miss a rare fault. Reading the JSON and printing the report
+are only tested too.
+
+`stet prove --thorough` checks the proofs, and `stet test --thorough --scripts` runs the tests.
+
+### What's proved
+These hold of the library's `review`, whenever it returns a report or refuses. That it never crashes
+isn't proved.
 
 *What's included*
 - Every measurement appears exactly once, as included or as excluded with a reason.
@@ -238,9 +302,9 @@ isn't proved. Nor is anything about the command, which reads the JSON and prints
 - An included result passes the screen, and a reason from the screen is true.
 - A result that passes the screen is superseded exactly when another that passes replaces it, directly
   or through others. The reason names such a paper.
-- An overlap's reason is true. The two results *conflict*: they share the data set named, with no
-  correlation supplied. The winner is the highest ranked included result that the loser conflicts with.
-  The reason gives what first tells them apart: a pin, then each preference in turn, then their ids.
+- An overlap's reason is true. The two results conflict over the data set that it gives, and the winner
+  is the highest ranked included result that the loser conflicts with. The reason gives what first
+  tells them apart: a pin, then each preference in turn, then their ids.
 - A pinned result never loses an overlap to an unpinned one, though it can lose to another pinned one.
 - An overlap's reason says `is pinned` exactly when the loser is unpinned, and conflicts with an
   included result that's pinned.
@@ -255,7 +319,7 @@ isn't proved. Nor is anything about the command, which reads the JSON and prints
 - Every average has a breakdown, with one weight for each included result. Each source in it lists one
   result or more, and only included ones that carry it.
 - `large_negative_weights` is there exactly when a weight in the breakdown rounds to below -1.000, and
-  has just those ids. The rounding, and the printed caution, are only tested.
+  has just those ids.
 - In a report with an average, a result is named exactly when resubmitting with it retracted gives
   another band, or numbers that can't be averaged. The band and factor without it are that
   resubmission's, and so are the results that it lets in and pushes out.
@@ -270,65 +334,59 @@ isn't proved. Nor is anything about the command, which reads the JSON and prints
   grading the included results, or for correlations. A result that's blamed for its correlations is
   included, and has a coefficient or a source in common with another included one.
 
-**Where the proofs stop.** These are only tested:
-- **The arithmetic.** No number is proved right: not the average, its uncertainties, χ², the scale
-  factor or the breakdown. Nor is it proved that each correlation and source reaches the fit. The rules
-  above trust the program's own total uncertainties, and its choice of the precise results. That values
-  are graded as written is only tested too.
-- **Which numbers are refused.** The proofs would allow ordinary numbers to overflow, possible
-  correlations or a common source to be refused, and impossible correlations to be accepted. They
-  trust the program's test of what's too precise, and don't say that other refusals come before it.
-- **Which names count as two spellings.** Data under two names that aren't recognized as alike counts
-  twice.
-- **Which true reason is given** when the screen has several, and that the replacement named is the
-  nearest.
-- **Order.** That the order of the measurements, sources and pins changes no verdict or number, nor
-  does a repeated pin.
-- **The report's lists.** That they're sorted and have no repeats, that `graded_on` has the right ids,
-  and that the breakdown misses no source, or result that carries one.
-- **That every circle of replacements is found.**
+### What's only tested
+The second calculation is a slow *model*, which calls none of the library. It's given random
+submissions, with random band limits, pins, shared sources and correlations of any strength.
 
-**How it's tested:**
-- Against a slow model, on random submissions with random band limits, pins, shared sources and
-  correlations of any strength: which reason and which replacement is named, the ranking by
-  uncertainty, the average, its uncertainties, χ², which results are precise, the scale factor with and
-  without each result, the breakdown, the caution, the order of each list, and which correlations are
-  possible.
-- On random submissions: that their order and their sources' changes nothing, and that one with slips
-  is refused exactly when it's unsound.
-- On random submissions: that the pins' order or a repeated pin changes nothing, and that pinning
-  every result is the same as pinning none.
-- On random submissions, to within round-off: that the weights add up to 1 and give the average, that
-  the parts add up to its uncertainty, and that a source which all carry alike isn't averaged away.
-- Against known answers: that the unit doesn't change how a scale factor is rounded, for values of up
-  to 15 digits, or what ties with the cutoff or the limit of 1e-14. Also that independent results with
-  longer values are refused or graded nearly right, and that total correlations are refused, whatever
-  the ids.
-- By reading reports back: that the caution matches the printed weights, that no zero has a minus sign,
-  and that no count has a comma.
-- Over Unicode's spaces, dashes, invisible characters and NFKD forms, and the marks listed above: which
-  spellings look alike.
-- By examples: overflow, reading JSON, and each sentence of the text report and of a refusal.
+- **The arithmetic** is compared with the model's: the average, its uncertainties, χ², the scale factor
+  with and without each result, the breakdown and the caution. The proofs trust the program's total
+  uncertainties, its choice of the precise results and its rounding of weights, and don't show that each
+  correlation and source reaches the fit. Other random tests check that, to within round-off, the
+  weights add up to 1 and give the average, the parts add up to its uncertainty, and a source that all
+  carry alike isn't averaged away.
+- **Grading as written** is tested against known answers. The unit mustn't change how a scale factor is
+  rounded, for values of up to 15 digits, or what ties with the cutoff or the limit of 1e-14. Independent
+  results with longer values have to be refused or graded nearly right.
+- **Which numbers are refused** is tested against the model and known answers for correlations, and by
+  examples for overflow. The proofs would allow ordinary numbers to overflow, possible correlations or a
+  common source to be refused, and impossible correlations to be accepted. They trust the program's test
+  of what's too precise for its value, and don't say that other refusals come before it.
+- **Which names count as two spellings** is tested over Unicode's spaces, dashes, invisible characters
+  and NFKD forms, and the marks listed above. Data under two names that aren't recognized as alike
+  counts twice.
+- **That every circle of replacements is found** is tested on random submissions with slips, which have
+  to be refused exactly when they're unsound.
+- **Which true reason is given,** when the screen has several, is compared with the model's. So are the
+  choice of the nearest replacement, and the ranking by uncertainty.
+- **The report's lists** are compared with the model's, to check that they're sorted and have no
+  repeats, that `graded_on` has the right ids, and that the breakdown misses no source, or result that
+  carries one.
+- **The order** of the measurements, sources and pins is shuffled, and mustn't change a verdict or a
+  number. Nor may a repeated pin, and pinning every result has to be the same as pinning none.
+- **The command** is tested by examples, for reading JSON and for each sentence of a report or a
+  refusal. Reports are also read back, to check that the caution matches the printed weights, that no
+  zero has a minus sign, and that no count has a comma.
 
-**Checked on every call:** the inputs are in range, the correlations are possible, the average's numbers
+### What's checked on every call
+The program checks that the inputs are in range, the correlations are possible, the average's numbers
 and each included uncertainty are finite, the average's uncertainty isn't 0, and no included result is
-too precise. If not, the submission is refused. A circle of replacements is checked to be one before a
-submission is refused for it.
+too precise for its value. If not, the submission is refused. A circle of replacements is checked to be
+one before a submission is refused for it.
 
 ## Speed
 Any 100 measurements of ordinary size take about a tenth of a second at most, a fifth if each has 20
-sources, and a second if each lists 1,000 data sets. Results that share a source cost what correlated
-ones do: 300 with a common source take 2 s, and 600 take 27 s.
+sources, and a second if each lists 1,000 data sets.
 
-Each retraction gets a fresh average, so a large submission whose results
-overlap or correlate can take hundreds of times longer than it did when a result was only dropped
-from the fit.
+To find the named results, the program averages afresh for each retraction. So a large submission is
+slow if its results overlap, correlate or share a source. These times are from a shared machine, where
+they vary by up to a factor of two.
 
-| Submission | Before | Now | Twice as many take |
-|-|-|-|-|
-| 3,000 independent | 0.2 s | 0.5 s | 4 times as long |
-| 2,000, half of which replace the other half | 0.02 s | 3 s | 8 times |
-| 2,000, each overlapping the next | 0.03 s | 8 s | 8 times |
-| 2,000, correlated in pairs | 0.1 s | 33 s | 8 times |
-| 300, all correlated | 0.05 s | 2 s | 16 times |
-| 1,000, each correlated with one common result | 1.4 s | 210 s | 16 times |
+| Submission | Time | Twice as many take |
+|-|-|-|
+| 3,000 independent | 0.5 s | 4 times as long |
+| 2,000, half of which replace the other half | 4 s | 8 times |
+| 2,000, each overlapping the next | 10 s | 8 times |
+| 2,000, correlated in pairs | 45 s | 8 times |
+| 300, all correlated or with a common source | 3 s | 16 times |
+| 600 with a common source | 50 s | 16 times |
+| 1,000, each correlated with one common result | 6 minutes | 16 times |

@@ -6,6 +6,9 @@ const example: Str = embed "../examples/boson.json"
 const example_report: Str = embed "../examples/boson.txt"
 const beam_example: Str = embed "../examples/beam.json"
 const beam_report: Str = embed "../examples/beam.txt"
+const first_example: Str = embed "../examples/meson.json"
+const first_report: Str = embed "../examples/meson.txt"
+const readme: Str = embed "../README.md"
 
 pub fn with_tool(scene: fn()) {
   scenarios.run(main, autostart: false, files: [("boson.json", example)], scene)
@@ -22,6 +25,15 @@ test "five results that share a beam energy, with their breakdown and without it
   with_tool(() => {
     expect run_command("--breakdown", input: beam_example) == CommandResult { stdout: beam_report }
     expect run_command("", input: beam_example).stdout == beam_report.cut_text("\nWeights").0
+  })
+}
+
+fn is_in_readme(block: Str) -> Bool { readme.replace("\n    ", "\n").contains("\n{block}\n") }
+
+test "README.md's examples run as they're shown" with scenarios {
+  expect is_in_readme(first_example) and is_in_readme(first_report) and is_in_readme(beam_report)
+  with_tool(() => {
+    expect run_command("", input: first_example) == CommandResult { stdout: first_report }
   })
 }
 
